@@ -1,9 +1,4 @@
-import random
-
-fn shuffled(seed: Int) -> Cipher {
-  var rng = random.new(seed)
-  Cipher.shuffled(edit rng)
-}
+import ./samples { shuffled }
 
 test "each script has each value once" (seed: Int, script: Script) {
   cipher = shuffled(seed)
