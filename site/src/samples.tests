@@ -1,7 +1,7 @@
 // Short ways for the tests to write signs and rounds.
 import random
 import ./cipher { Cipher, Sign, Value }
-import ./evidence { Round, judge }
+import ./evidence { Clue, Round, judge }
 import ./seats { BySeat }
 
 // These give the sign that has a value under `Cipher.in_order`.
@@ -17,3 +17,5 @@ pub fn shuffled(seed: Int) -> Cipher {
   var rng = random.new(seed)
   Cipher.shuffled(edit rng)
 }
+
+pub fn clue(sign: Sign) -> Clue { Clue { sign, value: Cipher.in_order().value(sign) } }

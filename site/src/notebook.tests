@@ -1,0 +1,85 @@
+import ./cipher { deck, script_of }
+import ./evidence { judge }
+import ./samples { clue, played, shuffled, star, tide, wedge }
+import ./seats { BySeat }
+
+test "with no evidence, anything could be worth anything" {
+  notebook = Notebook(Evidence {})
+  expect deck.all(sign => notebook.possible_values(sign) == all_values)
+  expect notebook.compare(wedge(9), each(wedge(1), tide(9))) == :unknown
+}
+
+test "a round puts its winner above both losers, and doesn't order the losers" {
+  notebook = Notebook(Evidence { rounds: [played(wedge(2), tide(8), star(5))] })
+  expect notebook.compare(tide(8), wedge(2)) == :higher
+  expect notebook.compare(star(5), tide(8)) == :lower
+  expect notebook.compare(star(5), wedge(2)) == :unknown
+}
+
+test "comparisons chain through signs that never met" {
+  rounds = [played(wedge(9), tide(6), star(1)), played(tide(6), star(4), wedge(1))]
+  notebook = Notebook(Evidence { rounds })
+  expect notebook.compare(wedge(9), star(4)) == :higher
+  expect notebook.possible_values(wedge(9)) == [3, 4, 5, 6, 7, 8, 9]
+}
+
+test "a tie carries a clue into another script, where no other sign can have that value" {
+  rounds = [played(wedge(6), tide(6), star(1))]
+  notebook = Notebook(Evidence { clues: [clue(wedge(6))], rounds })
+  expect notebook.compare(wedge(6), tide(6)) == :equal
+  expect notebook.possible_values(tide(6)) == [6]
+  expect notebook.possible_values(tide(2)) == [1, 2, 3, 4, 5, 7, 8, 9]
+}
+
+test "a sign that beats a 7 is an 8, if its script's 9 is known" {
+  rounds = [played(wedge(7), tide(8), star(1))]
+  notebook = Notebook(Evidence { clues: [clue(wedge(7)), clue(tide(9))], rounds })
+  expect notebook.possible_values(tide(8)) == [8]
+}
+
+test "a 9 is above the rest of its own script, but might tie with another script's sign" {
+  notebook = Notebook(Evidence { clues: [clue(wedge(9))] })
+  expect notebook.compare(wedge(9), wedge(1)) == :higher
+  expect notebook.compare(wedge(9), tide(1)) == :unknown
+}
+
+// The proof would be satisfied by a notebook that said nothing. So this tries every way to give
+// values to a few signs, and expects the notebook to have found all that there is to find.
+const few_signs: List<Sign> = [0, 1, 2, 9]
+
+test "the notebook misses nothing that a search of four signs finds" {
+  cipher = shuffled(each(0..12))
+  meetings = [(0, 1, 9), (1, 2, 9), (0, 1, 2)][..each(1..=3)]
+  rounds = meetings.map(((you, okoro, vance)) => judge(cipher, BySeat { you, okoro, vance }))
+  evidence = Evidence { clues: [Clue { sign: 1, value: cipher.value(1) }], rounds }
+  notebook = Notebook(evidence)
+  worlds = all_worlds(few_signs.size).filter(world => is_possible(world, evidence))
+
+  for i, a in few_signs {
+    possible = all_values.filter(value => worlds.any(world => world[i] == value))
+    expect notebook.possible_values(a) == possible
+    for j, b in few_signs {
+      stated = notebook.compare(a, b)
+      expect (stated == :higher) == worlds.all(world => world[i] > world[j])
+      expect (stated == :equal) == worlds.all(world => world[i] == world[j])
+    }
+  }
+}
+
+fn all_worlds(size: Int) -> List<List<Value>> {
+  if size == 0 { return [[]] }
+  all_worlds(size - 1).flat_map(world => all_values.map(value => world + [value]))
+}
+
+fn worth(world: [Value], sign: Sign) -> Value {
+  world[few_signs.find(sign) else panic("that isn't one of the few signs")]
+}
+
+fn is_possible(world: [Value], evidence: Evidence) -> Bool {
+  evidence.clues.all(known => worth(world, known.sign) == known.value)
+    and Set.of(few_signs.map(sign => (script_of(sign), worth(world, sign)))).size == few_signs.size
+    and evidence.rounds.all(round => {
+      values = Seat.all.map(seat => worth(world, round.cards.at(seat)))
+      Seat.all.all(seat => round.is_highest.at(seat) == (values.max() == values[Int(seat)]))
+    })
+}
