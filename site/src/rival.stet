@@ -1,0 +1,93 @@
+// How the rivals think. Each choice is a pure function of what that rival is entitled to know.
+import ./cipher { Sign, Value, deck, deck_size }
+import ./evidence { Evidence }
+import ./notebook { Notebook }
+import ./scoring { points }
+
+// A rival's own cards and clues, the completed rounds, and how far the deal has gone. It has no
+// cipher, nobody else's hand or clues, and none of the cards in the round that's being played.
+pub data Outlook { hand: List<Sign>, evidence: Evidence, wins: Size, rounds_left: Size }
+
+// Looks up the card about which the least is known.
+pub fn choose_translation(outlook: Outlook) -> Sign {
+  notebook = Notebook(outlook.evidence)
+  unread = outlook.hand.filter(sign => not outlook.evidence.has_clue(sign))
+  unread.max_by(sign => notebook.possible_values(sign).size)
+    else panic("a hand has more cards than its holder has clues")
+}
+
+pub fn choose_wager(outlook: Outlook) -> Size {
+  chances = chances_of_winning(outlook)
+  wagers = List.filled_by(outlook.rounds_left + 1, wager => Size(wager))
+  wagers.max_by(wager => Planner(chances, wager).best_play(0, 0, outlook.rounds_left).points)
+    else panic("there's always a wager of none")
+}
+
+pub fn choose_card(outlook: Outlook, wager: Size) -> Sign {
+  claim outlook.hand.has(result)
+
+  var planner = Planner(chances_of_winning(outlook), wager)
+  outlook.hand[planner.best_play(0, outlook.wins, outlook.rounds_left).place]
+}
+
+// Guesses how likely each card in the hand is to win a round.
+fn chances_of_winning(outlook: Outlook) -> List<F64> {
+  notebook = Notebook(outlook.evidence)
+  possible = deck.map(sign => notebook.possible_values(sign))
+  outlook.hand.map(sign => {
+    weighed = possible[sign].map(value => (value, plausibility(sign, value, notebook, possible)))
+    weighed.sum(((value, weight)) => weight * chance_at(value)) / weighed.sum(pair => pair.1)
+  })
+}
+
+// A value is likelier the more room it leaves for the signs that this one has met. So a sign that
+// keeps winning is taken to be near the top of its range.
+fn plausibility(sign: Sign, value: Value, notebook: Notebook, possible: [List<Value>]) -> F64 {
+  var weight = 1.0
+  for link in notebook.links {
+    if link.upper == sign {
+      weight *= F64(possible[link.lower].count(other => value >= other + link.margin))
+    } else if link.lower == sign {
+      weight *= F64(possible[link.upper].count(other => other >= value + link.margin))
+    }
+  }
+
+  weight
+}
+
+// The chance that neither of two cards from the rest of the deck is worth more than this.
+fn chance_at(value: Value) -> F64 {
+  (no_higher, others) = (3 * value - 1, deck_size - 1)
+  F64(no_higher * (no_higher - 1)) / F64(others * (others - 1))
+}
+
+// A card's place in the hand, and the points that the deal will bring on average if it's played.
+data Play { place: Int, points: F64 }
+
+// Tries every order in which the hand could be played, and remembers each position that it solves.
+type Planner { chances: List<F64>, wager: Size, solved: Map<(Int, Size), Play> }
+
+fn Planner.new(chances: [F64], wager: Size) -> Planner { Planner { chances, wager, solved: Map() } }
+
+// `spent` has a bit for each place in the hand whose card is gone.
+fn Planner.best_play(edit self, spent: Int, wins: Size, rounds_left: Size) -> Play {
+  if @solved.get((spent, wins)) is some(play) { return play }
+
+  var best = Play { place: 0, points: -1.0 }
+  for place in 0..@chances.size {
+    after = spent | (1 << place)
+    if after == spent { continue }
+    if_won = @prospects(after, wins + 1, rounds_left - 1)
+    if_lost = @prospects(after, wins, rounds_left - 1)
+    average = @chances[place] * if_won + (1.0 - @chances[place]) * if_lost
+    if average > best.points { best = Play { place, points: average } }
+  }
+
+  @solved[(spent, wins)] = best
+  best
+}
+
+fn Planner.prospects(edit self, spent: Int, wins: Size, rounds_left: Size) -> F64 {
+  if rounds_left == 0 { return F64(points(@wager, wins)) }
+  @best_play(spent, wins, rounds_left).points
+}
