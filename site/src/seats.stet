@@ -12,6 +12,12 @@ pub const rivals: List<Seat> = [:okoro, :vance]
 // The order in which the cards are shown when this seat leads.
 pub fn Seat.order_of_play(self) -> List<Seat> { [self, @next, @next.next] }
 
+pub table Seat.plays_before_you(self, leader: Seat) -> Bool {
+  :okoro | :okoro           => true
+  :vance | :okoro or :vance => true
+  _      | _                => false
+}
+
 // One of something for each scholar.
 pub data BySeat<T> { you: T, okoro: T, vance: T }
 

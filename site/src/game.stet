@@ -1,0 +1,258 @@
+// A whole match. Only this file holds the cipher and the rivals' hands and clues.
+// A move that's out of turn changes nothing, so a click that comes twice does no harm.
+import random { Rng }
+import ./cipher { Cipher, Script, Sign, script_size }
+import ./deals { Deal, deal_count, deal_hands, rounds_before, rounds_in }
+import ./evidence { Clue, Evidence, Round, judge }
+import ./rival { Outlook }
+import ./scoring { points }
+import ./seats { BySeat, Seat, by_seat }
+
+// A deal goes through these in order, and between playing and judged once for each round.
+pub type Phase = translating | wagering | playing | judged | scored | revealed
+
+pub type Game {
+  seed: u32,
+  cipher: Cipher,
+  clues: BySeat<List<Clue>>,
+  hands: BySeat<List<Sign>>,
+  wagers: List<BySeat<Size>>,
+  pub readonly rounds: List<Round>,
+  pub readonly deal: Deal,
+  pub readonly leader: Seat,
+  pub readonly phase: Phase,
+}
+  // Every clue and every verdict of the match is true of its one cipher.
+  claim every seat in Seat.all {
+    every clue in @clues.at(seat) { clue.fits(@cipher) }
+  }
+  claim every round in @rounds { round.fits(@cipher) }
+  // The wagers and the rounds are as many as the phase says.
+  claim @wagers.size == if @phase is :translating | :wagering { @deal - 1 } else { @deal }
+  claim can_have_played(@phase, @rounds.size - rounds_before(@deal), rounds_in(@deal))
+  claim if @phase == :revealed { @deal == deal_count }
+
+fn can_have_played(phase: Phase, played: Int, in_deal: Int) -> Bool {
+  match phase {
+    :translating | :wagering => played == 0
+    :playing => 0 <= played < in_deal
+    :judged => 0 < played <= in_deal
+    :scored | :revealed => played == in_deal
+  }
+}
+
+pub fn Game.new(seed: u32) -> Game {
+  var rng = random.stream(seed, 0)
+  secret = Cipher.shuffled(edit rng)
+  Game {
+    seed,
+    cipher: secret,
+    clues: by_seat(_ => first_clues(secret, edit rng)),
+    hands: deal_hands(seed, 1),
+    wagers: [],
+    rounds: [],
+    deal: 1,
+    // The player goes last in the first round, which is the easiest place to learn from.
+    leader: Seat.you.next,
+    phase: :translating,
+  }
+}
+
+// A scholar arrives knowing one sign of each script.
+fn first_clues(secret: Cipher, edit rng: Rng) -> List<Clue> {
+  claim every clue in result { clue.fits(secret) }
+
+  signs = Script.all.map(script => Sign(script.first + rng.below(script_size)))
+  signs.map(sign => Clue { sign, value: secret.value(sign) })
+}
+
+// ---- Moves ----
+
+// Each scholar privately learns the value of one card in their hand.
+pub fn Game.translate(edit self, yours: Sign) {
+  claim @cipher == old @cipher
+  claim if old @can_translate(yours) {
+    every seat: Seat {
+      @clues.at(seat) == (old @clues.at(seat)) + [(old self).next_clue(seat, yours)]
+    }
+  } else {
+    identical(self, old self)
+  }
+
+  if not @can_translate(yours) { return }
+  @clues = by_seat(seat => @clues.at(seat) + [@next_clue(seat, yours)])
+  @phase = :wagering
+}
+
+pub fn Game.wager(edit self, yours: Size) {
+  claim @cipher == old @cipher
+  claim if old @can_wager(yours) {
+    every seat: Seat {
+      @wagers[@deal - 1].at(seat) == (old self).next_wager(seat, yours)
+    }
+  } else {
+    identical(self, old self)
+  }
+
+  if not @can_wager(yours) { return }
+  placed = by_seat(seat => @next_wager(seat, yours))
+  @wagers.push(placed)
+  @phase = :playing
+}
+
+pub fn Game.play(edit self, yours: Sign) {
+  claim @cipher == old @cipher
+  claim if old @can_play(yours) {
+    @rounds == (old @rounds) + [judge(@cipher, by_seat(seat => (old self).next_card(seat, yours)))]
+  } else {
+    identical(self, old self)
+  }
+
+  if not @can_play(yours) { return }
+  cards = by_seat(seat => @next_card(seat, yours))
+  @hands = by_seat(seat => @hands.at(seat).filter(sign => sign != cards.at(seat)))
+  @rounds.push(judge(@cipher, cards))
+  @phase = :judged
+}
+
+// Clears the table after a round.
+pub fn Game.gather(edit self) {
+  claim @cipher == old @cipher
+
+  round = @judged_round() else return
+  is_last = @rounds_left() == 0
+  @leader = round.next_leader(@leader)
+  @phase = if is_last { :scored } else { :playing }
+}
+
+// Goes on to the next deal, or after the last one, to the inscription.
+pub fn Game.close_deal(edit self) {
+  claim @cipher == old @cipher
+
+  if @phase != :scored { return }
+  if @deal == deal_count {
+    @phase = :revealed
+  } else {
+    @deal += 1
+    @hands = deal_hands(@seed, @deal)
+    @phase = :translating
+  }
+}
+
+pub fn Game.can_translate(self, sign: Sign) -> Bool {
+  @phase == :translating and @hands.you.has(sign) and not @your_evidence().has_clue(sign)
+}
+
+fn Game.can_wager(self, wager: Size) -> Bool { @phase == :wagering and wager <= rounds_in(@deal) }
+
+pub fn Game.can_play(self, sign: Sign) -> Bool { @phase == :playing and @hands.you.has(sign) }
+
+// ---- The rivals' choices ----
+
+// Take two matches in which a rival has the same hand, clues and wager, and has seen the same
+// rounds. The rival does the same in both, however the ciphers, the other hands, the other clues
+// and the player's move may differ.
+pub proof fn rivals_cannot_peek(
+  a: Game,
+  b: Game,
+  seat: Seat,
+  signs: (Sign, Sign),
+  wagers: (Size, Size),
+) {
+  require seat != :you, a.deal == b.deal, a.rounds == b.rounds
+  require a.hands.at(seat) == b.hands.at(seat), a.clues.at(seat) == b.clues.at(seat)
+  require a.wager_of(seat, a.deal) == b.wager_of(seat, b.deal)
+
+  claim a.next_to_translate(seat, signs.0) == b.next_to_translate(seat, signs.1)
+  claim a.next_wager(seat, wagers.0) == b.next_wager(seat, wagers.1)
+  claim if a.phase == :playing { a.next_card(seat, signs.0) == b.next_card(seat, signs.1) }
+}
+
+fn Game.next_to_translate(self, seat: Seat, yours: Sign) -> Sign {
+  if seat == :you { yours } else { rival.choose_translation(@outlook(seat)) }
+}
+
+fn Game.next_clue(self, seat: Seat, yours: Sign) -> Clue {
+  sign = @next_to_translate(seat, yours)
+  Clue { sign, value: @cipher.value(sign) }
+}
+
+fn Game.next_wager(self, seat: Seat, yours: Size) -> Size {
+  if seat == :you { yours } else { rival.choose_wager(@outlook(seat)) }
+}
+
+fn Game.next_card(self, seat: Seat, yours: Sign) -> Sign {
+  if seat == :you { yours } else { @rival_card(seat) }
+}
+
+fn Game.rival_card(self, seat: Seat) -> Sign {
+  wager = @wager_of(seat, @deal) else panic("no card is played before the wagers")
+  rival.choose_card(@outlook(seat), wager)
+}
+
+fn Game.outlook(self, seat: Seat) -> Outlook {
+  Outlook {
+    hand: @hands.at(seat),
+    evidence: Evidence { clues: @clues.at(seat), rounds: @rounds },
+    wins: @wins_of(seat, @deal),
+    rounds_left: @rounds_left(),
+  }
+}
+
+// ---- What the player may see ----
+
+pub fn Game.your_hand(self) -> List<Sign> { @hands.you }
+
+pub fn Game.your_evidence(self) -> Evidence {
+  claim result.clues == @clues.you and result.rounds == @rounds
+
+  // So the notebook is never misled: whatever follows from this is really true.
+  claim result.fits(@cipher)
+
+  Evidence { clues: @clues.you, rounds: @rounds }
+}
+
+// Both rivals choose before any card is shown. Those who come before the player then show theirs.
+pub fn Game.face_up(self, seat: Seat) -> Sign? {
+  if @judged_round() is some(round) { return round.cards.at(seat) }
+  if @phase == :playing and seat.plays_before_you(@leader) { @rival_card(seat) } else { none }
+}
+
+pub fn Game.judged_round(self) -> Round? {
+  if @phase == :judged { @rounds.last() } else { none }
+}
+
+pub fn Game.inscription(self) -> Cipher? {
+  claim result == if @phase == :revealed { some(@cipher) } else { none }
+  claim if result is not none { @deal == deal_count and @rounds_left() == 0 }
+
+  if @phase == :revealed { @cipher } else { none }
+}
+
+pub fn Game.rounds_left(self) -> Size { rounds_before(@deal) + rounds_in(@deal) - @rounds.size }
+
+pub fn Game.wager_of(self, seat: Seat, deal: Deal) -> Size? { (try @wagers.get(deal - 1)).at(seat) }
+
+pub fn Game.wins_of(self, seat: Seat, deal: Deal) -> Size {
+  from = min(rounds_before(deal), @rounds.size)
+  to = min(from + rounds_in(deal), @rounds.size)
+  @rounds[from..to].count(round => round.is_highest.at(seat))
+}
+
+pub fn Game.scored_deals(self) -> List<Deal> {
+  count = if @phase is :scored | :revealed { @deal } else { @deal - 1 }
+  List.filled_by(count, index => Deal(index + 1))
+}
+
+pub fn Game.points_of(self, seat: Seat, deal: Deal) -> Int {
+  points(@wager_of(seat, deal) else panic("that deal has no wagers"), @wins_of(seat, deal))
+}
+
+pub fn Game.score_of(self, seat: Seat) -> Int {
+  @scored_deals().sum(deal => @points_of(seat, deal))
+}
+
+// Everyone who has the top score.
+pub fn Game.front_runners(self) -> List<Seat> {
+  Seat.all.filter(seat => Seat.all.all(other => @score_of(other) <= @score_of(seat)))
+}

@@ -1,0 +1,61 @@
+import ./cipher { deck }
+import ./notebook { Notebook }
+import ./samples { game_at }
+
+test "a match is 22 rounds, in which each scholar plays different cards from their own hand" {
+  seed = u32(each(0..4))
+  game = game_at(seed, 4, :revealed)
+  expect game.rounds.size == 22 and game.inscription() == Game(seed).cipher
+
+  for seat in Seat.all {
+    expect Set.of(game.clues.at(seat).map(clue => clue.sign)).size == 7
+    for deal in 1..=deal_count {
+      rounds = game.rounds[rounds_before(deal)..][..rounds_in(deal)]
+      cards = rounds.map(round => round.cards.at(seat))
+      expect deal_hands(seed, deal).at(seat).count(sign => not cards.has(sign)) == 2
+    }
+  }
+}
+
+test "the notebook keeps every clue and every verdict of a match" {
+  evidence = game_at(u32(each(0..4)), 4, :scored).your_evidence()
+  notebook = Notebook(evidence)
+  expect evidence.clues.all(clue => notebook.possible_values(clue.sign) == [clue.value])
+  for round in evidence.rounds {
+    winner = round.cards.at(round.next_leader(:you))
+    for seat in Seat.all {
+      stated = notebook.compare(winner, round.cards.at(seat))
+      expect stated == if round.is_highest.at(seat) { :equal } else { :higher }
+    }
+  }
+}
+
+test "the cards that the rivals show are the ones they play, whatever the player answers" {
+  var game = game_at(1, 1, :playing)
+  shown = (game.face_up(:okoro), game.face_up(:vance))
+  game.play(game.your_hand()[each(0..6)])
+  expect shown == (some(game.rounds[0].cards.okoro), some(game.rounds[0].cards.vance))
+}
+
+test "only the cards that come before the player's are face up" {
+  game = game_at(1, 1, :playing)
+  shown = Seat.all.map(leader => {
+    Seat.all.filter(seat => Game { ..game, leader }.face_up(seat) is not none)
+  })
+
+  expect shown == [[], [:okoro, :vance], [:vance]]
+}
+
+test "a move that's out of turn, or isn't allowed, changes nothing" {
+  before = game_at(1, 1, each(Phase.translating, Phase.wagering, Phase.playing))
+  var game = copy before
+  game.gather()
+  game.close_deal()
+  game.wager(5)
+  for sign in deck.filter(sign => not before.your_hand().has(sign)) {
+    game.translate(sign)
+    game.play(sign)
+  }
+
+  expect game == before
+}
