@@ -1,4 +1,5 @@
 // The deck's 27 signs, and the secret of what each one is worth.
+import json { Json }
 import random { Rng }
 
 pub const script_size = 9
@@ -33,6 +34,8 @@ pub type Cipher { values: [Value; deck_size] }
       if a != b and script_of(a) == script_of(b) { @values[a] != @values[b] }
     }
   }
+
+pub Cipher is Json
 
 // Shuffles each script by itself, so that a sign's place in the deck says nothing of its value.
 pub fn Cipher.shuffled(edit rng: Rng) -> Cipher {

@@ -1,5 +1,6 @@
 // A whole match. Only this file holds the cipher and the rivals' hands and clues.
 // A move that's out of turn changes nothing, so a click that comes twice does no harm.
+import json { Json }
 import random { Rng }
 import ./cipher { Cipher, Script, Sign, script_size }
 import ./deals { Deal, deal_count, deal_hands, rounds_before, rounds_in }
@@ -31,6 +32,8 @@ pub type Game {
   claim @wagers.size == if @phase is :translating | :wagering { @deal - 1 } else { @deal }
   claim can_have_played(@phase, @rounds.size - rounds_before(@deal), rounds_in(@deal))
   claim if @phase == :revealed { @deal == deal_count }
+
+pub Game is Json
 
 fn can_have_played(phase: Phase, played: Int, in_deal: Int) -> Bool {
   match phase {

@@ -1,0 +1,55 @@
+.stylus-marks { position: absolute; width: 0; height: 0; }
+marker { overflow: visible; fill: var(--pigment); }
+
+.strokes {
+  fill: none;
+  stroke: var(--pigment);
+  stroke-width: 2.1;
+  stroke-linecap: round;
+  stroke-linejoin: round;
+}
+
+.strokes.wedge { stroke-width: 1.7; marker-start: url(#wedge-head); }
+.strokes.star { stroke-width: 1.2; marker: url(#star-point); }
+.glyph { display: block; width: 100%; height: auto; }
+
+/* Whoever draws a card sets --card-width, and all of its parts scale with that. */
+.tablet {
+  display: flex;
+  flex-direction: column;
+  align-items: center;
+  justify-content: space-between;
+  width: var(--card-width);
+  height: calc(var(--card-width) * 1.48);
+  padding: 0.5em 0.35em 0.35em;
+  border-radius: 0.8em 0.65em 0.85em 0.6em;
+  background:
+    radial-gradient(circle at 25% 12%, #fff7, transparent 55%),
+    radial-gradient(#5a3a1518 0.6px, transparent 1px) 0 0 / 7px 9px,
+    var(--clay);
+  box-shadow: inset -0.12em -0.18em 0.35em #5a3a1566, 0 0.25em 0.5em #0008;
+  color: var(--pigment);
+  font-size: calc(var(--card-width) * 0.19);
+  line-height: 1.1;
+}
+
+.tablet .glyph { width: 74%; filter: drop-shadow(0 1px 0 #fffc); }
+.nickname { font-size: clamp(0.72rem, 1em, 1rem); font-style: italic; }
+
+.label {
+  display: grid;
+  width: 100%;
+  padding: 0.1em 0.25em 0.25em;
+  border-radius: 0.3em;
+  background: #fffaf0cc;
+  color: var(--pencil);
+  text-align: center;
+}
+
+.label.known { background: var(--pigment); color: #fff; }
+.worth { font-size: 1.25em; font-weight: 700; animation: write 0.5s; }
+.gauge { display: flex; gap: 1px; }
+.gauge i { flex: 1; height: 0.25em; background: currentColor; opacity: 0.18; }
+.gauge .possible { opacity: 1; }
+
+@keyframes write { from { opacity: 0; scale: 1.6; } }

@@ -1,0 +1,39 @@
+// The drawings of signs and cards.
+import ./cipher { Sign, Value, all_values, script_of }
+import ./signs { nickname, strokes }
+import ./wording { range_label }
+
+// The marks that a stylus leaves. The page draws these once, and every sign refers to them.
+pub view StylusMarks() {
+  <svg class="stylus-marks" aria-hidden="true">
+    <marker id="wedge-head" orient="auto" markerUnits="userSpaceOnUse" class="wedge">
+      <path d="M-2.4-3.6Q-1 0-2.4 3.6L5.5 0Z"/>
+    </marker>
+    <marker id="star-point" markerUnits="userSpaceOnUse" class="star"><circle r="2.4"/></marker>
+  </svg>
+}
+
+// A sign's strokes, centered on the origin of the drawing that they're in.
+pub view Strokes(sign: Sign) {
+  <g class="strokes {script_of(sign).name}" transform="translate(-12 -12)">
+    for i, stroke in strokes(sign) key i { <path d={stroke}/> }
+  </g>
+}
+
+pub view Glyph(sign: Sign) {
+  <svg class="glyph" viewBox="-14 -14 28 28" aria-hidden="true"><Strokes sign={sign}/></svg>
+}
+
+// A clay card, with a paper label that has the player's notes on it.
+pub view Card(sign: Sign, values: [Value]) {
+  <span class="tablet {script_of(sign).name}">
+    <Glyph sign={sign}/>
+    <span class="nickname">{nickname(sign)}</span>
+    <span class="label" class.known={values.size == 1}>
+      <span class="worth" key={range_label(values)}>{range_label(values)}</span>
+      <span class="gauge">
+        for value in all_values { <i class.possible={values.has(value)}></i> }
+      </span>
+    </span>
+  </span>
+}

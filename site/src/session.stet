@@ -1,0 +1,19 @@
+// The match that's being played, which is kept in the browser, and the player's notebook on it.
+import storage
+import ./cipher { Sign, deck }
+import ./game { Game }
+import ./notebook { Notebook }
+
+var first_game = random_game()
+live saved = storage.slot("match", @first_game)
+
+pub live current = @saved.value
+pub live evidence = @current.your_evidence()
+pub live notes = Notebook(@evidence)
+
+// The values that each sign may have, in the order of the deck.
+pub live possible = deck.map(sign => @notes.possible_values(sign))
+
+fn random_game() -> Game { Game(u32(Random.below(1 << 32))) }
+
+pub fn translate(sign: Sign) { @saved.change(it => it.translate(sign)) }

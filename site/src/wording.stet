@@ -1,0 +1,31 @@
+// The sentences that the page builds from the state of the match.
+import ./cipher { Value, script_size }
+
+// Joins words as in "a, b or c".
+pub fn listed(words: [Text], conjunction: Str) -> Text {
+  last = words.last() else return ""
+  if words.size == 1 { last } else { "{words[..words.size - 1].join(", ")} {conjunction} {last}" }
+}
+
+// Just the ends of a sign's range, for the corner of a card.
+pub fn range_label(values: [Value]) -> Text {
+  (low, high) = (values[0], values[values.size - 1])
+  if low == high { "{low}" } else if high - low + 1 == script_size { "?" } else { "{low}–{high}" }
+}
+
+// Every value that a sign may have, as in "1–4, 6 or 7".
+pub fn values_in_full(values: [Value]) -> Text {
+  var parts = List<Text>()
+  for low in values.filter(value => values.all(other => other != value - 1)) {
+    var high: Int = low
+    while values.any(value => value == high + 1) { high += 1 }
+
+    if high - low >= 2 {
+      parts.push("{low}–{high}")
+    } else {
+      for value in low..=high { parts.push("{value}") }
+    }
+  }
+
+  listed(parts, "or")
+}
