@@ -1,11 +1,11 @@
 // Tricks in Three Scripts: a trick-taking game with a deck that nobody can read.
 import ./cards { StylusMarks }
-import ./hand { Hand }
+import ./card_table { CardTable }
 
 view Page() {
   <div class="page dark">
     <StylusMarks/>
     <header class="masthead"><h1>"Tricks in Three Scripts"</h1></header>
-    <main class="tent"><Hand/></main>
+    <main class="tent"><CardTable/></main>
   </div>
 }

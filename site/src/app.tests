@@ -1,4 +1,4 @@
-import test_tabs { css }
+import test_tabs { css, open_tab }
 import ./sample_match { open_at }
 
 with test_tabs
@@ -13,4 +13,61 @@ test "one card is translated, and its value is ruled out for the rest of its scr
   expect tab.texts(css(".hand .worth")) == ["3", "1–8", "?", "7", "?", "5"]
   expect tab.count(css(".hand button:nth-child(2) .gauge .possible")) == 7
   expect tab.count(css(".hand button:nth-child(2) .gauge .possible:nth-child(3)")) == 0
+}
+
+test "the rivals' wagers are hidden until the player has made one" {
+  tab = open_at(1, :wagering)
+  expect tab.texts(css(".wagers button")) == ["0", "1", "2", "3", "4"]
+  expect tab.texts(css(".stake")) == ["No wager yet", "No wager yet", "No wager yet"]
+  tab.click("Wager 4")
+  expect tab.texts(css(".stake")) == ["Won 0, wagered 1", "Won 0, wagered 4", "Won 0, wagered 2"]
+}
+
+test "a round names its highest card, and the winner leads the next one blind" {
+  tab = open_at(1, :playing)
+  expect tab.texts(css(".spot .nickname")) == ["Bolt", "Moon"]
+  tab.click(css(".hand button", showing: "Wave"))
+  expect tab.is_visible("Wave is highest. You win the round.")
+  expect tab.texts(css(".highest .nickname")) == ["Wave"]
+  expect tab.texts(css(".spot .worth")) == ["1–8", "2–9", "1–8"]
+  expect tab.texts(css(".stake")) == ["Won 0, wagered 1", "Won 1, wagered 2", "Won 0, wagered 2"]
+  expect (tab.count(css(".you .beads i")), tab.count(css(".you .beads .won"))) == (2, 1)
+  expect tab.texts(css(".progress")) == ["Deal 1 of 4 · Round 1 of 4"]
+
+  tab.press("enter")
+  expect tab.texts(css(".progress")) == ["Deal 1 of 4 · Round 2 of 4"]
+  expect tab.is_visible("You lead. Play a card.")
+  expect (tab.count(css(".face-down")), tab.count(css(".spot .strokes"))) == (2, 0)
+}
+
+test "a tie is a win for both" {
+  tab = open_at(1, :judged)
+  expect tab.is_visible("Bolt and Moon tie for highest! Okoro and Vance each win.")
+  expect tab.texts(css(".stake")) == ["Won 1, wagered 1", "Won 0, wagered 2", "Won 1, wagered 2"]
+}
+
+test "a second card can't be played into the same round" {
+  tab = open_at(1, :judged)
+  tab.click(css(".hand button", showing: "Wave"))
+  expect tab.texts(css(".hand .nickname")) == ["Tree", "Wave", "Reed", "Jar", "Dart"]
+}
+
+test "each deal's points are added to the scores" {
+  // Everyone won twice in the first deal, which was one too many for Okoro: 5, 12 and 12. In the
+  // second, everyone wagered 2, and the player won just once.
+  tab = open_at(2, :scored)
+  expect tab.texts(css(".earned b")) == ["+12", "+4", "+12"]
+  expect tab.texts(css(".earned span")) == ["Exactly right", "1 too few", "Exactly right"]
+  tab.click("Next deal")
+  expect tab.texts(css(".score")) == ["17 points", "16 points", "24 points"]
+  expect tab.count(css(".hand button")) == 8
+}
+
+test "a reload or a second tab finds the match where it was left" {
+  tab = open_at(2, :playing)
+  tab.click(css(".hand button", showing: "Crown"))
+  before = tab.texts(css(".cloth"))
+  tab.reload()
+  expect tab.texts(css(".cloth")) == before
+  expect open_tab("/").texts(css(".cloth")) == before
 }

@@ -36,6 +36,9 @@ marker { overflow: visible; fill: var(--pigment); }
 .tablet .glyph { width: 74%; filter: drop-shadow(0 1px 0 #fffc); }
 .nickname { font-size: clamp(0.72rem, 1em, 1rem); font-style: italic; }
 
+.back { --clay: #96562f; justify-content: center; }
+.back svg { width: 90%; fill: none; stroke: #4f2810; stroke-width: 1.3; }
+
 .label {
   display: grid;
   width: 100%;

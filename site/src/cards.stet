@@ -37,3 +37,14 @@ pub view Card(sign: Sign, values: [Value]) {
     </span>
   </span>
 }
+
+pub view CardBack() {
+  <span class="tablet back" role="img" aria-label="A card, face down">
+    <svg viewBox="-20 -20 40 40">
+      <circle r="18"/>
+      for petal in 0..9 {
+        <ellipse cy="-9.5" rx="2.6" ry="5.5" transform="rotate({petal * 40})"/>
+      }
+    </svg>
+  </span>
+}

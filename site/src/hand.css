@@ -1,12 +1,28 @@
 .hand {
-  --card-width: 4.6rem;
+  --card-width: min(5.6rem, 10.5vh, 100cqw / var(--dealt) - 0.3rem);
   display: flex;
   flex-wrap: wrap;
   justify-content: center;
   gap: 0.5rem 0.3rem;
 }
 
-button { width: auto; padding: 0; background: none; transition: translate 0.15s; animation: deal 0.4s; }
+button {
+  display: block;
+  width: auto;
+  padding: 0;
+  background: none;
+  cursor: default;
+  transition: translate 0.15s;
+  animation: deal 0.4s;
+}
 .ready:is(:hover, :focus-visible) { translate: 0 -0.4rem; }
+
+.ready { cursor: pointer; }
+.spent { opacity: 0.6; }
+
+/* On a phone, the hand takes two rows. */
+@container (max-width: 25rem) {
+  .hand { --card-width: min(4.3rem, 200cqw / (var(--dealt) + 1) - 0.3rem); }
+}
 
 @keyframes deal { from { opacity: 0; translate: 0 -2rem; } }

@@ -1,12 +1,19 @@
 // The player's cards.
 import ./cards { Card }
 import ./cipher { Sign }
+import ./deals { rounds_in, spare_cards }
 import ./session
 import ./signs { nickname }
 import ./wording { values_in_full }
 
 pub view Hand() {
-  <div class="hand" role="group" aria-label="Your hand" key={session.current.deal}>
+  <div
+    class="hand"
+    style.--dealt={rounds_in(session.current.deal) + spare_cards}
+    role="group"
+    aria-label="Your hand"
+    key={session.current.deal}
+  >
     for sign in session.current.your_hand() { <HandCard sign={sign}/> }
   </div>
 }
@@ -14,12 +21,24 @@ pub view Hand() {
 view HandCard(sign: Sign) {
   live values = session.possible[sign]
   live can_translate = session.current.can_translate(sign)
+  live can_play = session.current.can_play(sign)
+  live verb = if @can_translate { "Translate " } else if @can_play { "Play " } else { "" }
+
+  fn choose() {
+    if @can_play {
+      session.play(sign)
+    } else if @can_translate {
+      session.translate(sign)
+      Window.focus("prompt")
+    }
+  }
 
   <button
     class="plain"
-    class.ready={@can_translate}
-    aria-label="Translate {nickname(sign)}, worth {values_in_full(@values)}"
-    on.click={session.translate(sign)}
+    class.ready={@can_translate or @can_play}
+    class.spent={session.current.phase == :translating and not @can_translate}
+    aria-label="{@verb}{nickname(sign)}, worth {values_in_full(@values)}"
+    on.click={choose()}
   >
     <Card sign={sign} values={@values}/>
   </button>

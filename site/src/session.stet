@@ -17,3 +17,7 @@ pub live possible = deck.map(sign => @notes.possible_values(sign))
 fn random_game() -> Game { Game(u32(Random.below(1 << 32))) }
 
 pub fn translate(sign: Sign) { @saved.change(it => it.translate(sign)) }
+pub fn wager(wins: Size) { @saved.change(it => it.wager(wins)) }
+pub fn play(sign: Sign) { @saved.change(it => it.play(sign)) }
+pub fn gather() { @saved.change(it => it.gather()) }
+pub fn close_deal() { @saved.change(it => it.close_deal()) }

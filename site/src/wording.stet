@@ -1,5 +1,8 @@
 // The sentences that the page builds from the state of the match.
 import ./cipher { Value, script_size }
+import ./evidence { Round }
+import ./seats { Seat }
+import ./signs { nickname }
 
 // Joins words as in "a, b or c".
 pub fn listed(words: [Text], conjunction: Str) -> Text {
@@ -28,4 +31,22 @@ pub fn values_in_full(values: [Value]) -> Text {
   }
 
   listed(parts, "or")
+}
+
+// Names some scholars at the start of a sentence.
+fn names(scholars: [Seat]) -> Text { listed(scholars.map(seat => Text(seat.title)), "and") }
+
+pub fn verdict(round: Round) -> Text {
+  winners = Seat.all.filter(seat => round.is_highest.at(seat))
+  cards = listed(winners.map(seat => Text(nickname(round.cards.at(seat)))), "and")
+  match winners {
+    [:you] => "{cards} is highest. You win the round."
+    [rival] => "{cards} is highest. {rival.title} wins the round."
+    else => "{cards} tie for highest! {names(winners)} each win."
+  }
+}
+
+pub fn wager_outcome(wager: Size, wins: Size) -> Text {
+  if wins == wager { return "Exactly right" }
+  if wins > wager { "{wins - wager} too many" } else { "{wager - wins} too few" }
 }
