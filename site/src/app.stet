@@ -1,11 +1,12 @@
 // Tricks in Three Scripts: a trick-taking game with a deck that nobody can read.
 import ./cards { StylusMarks }
 import ./card_table { CardTable }
+import ./notebook_page { NotebookPage }
 
 view Page() {
   <div class="page dark">
     <StylusMarks/>
     <header class="masthead"><h1>"Tricks in Three Scripts"</h1></header>
-    <main class="tent"><CardTable/></main>
+    <main class="tent"><CardTable/><NotebookPage/></main>
   </div>
 }

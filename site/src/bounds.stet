@@ -9,6 +9,8 @@ pub type Margin = Int where 0 <= it <= 1
 pub fn above(upper: Sign, lower: Sign) -> Link { Link { upper, lower, margin: 1 } }
 pub fn at_least(upper: Sign, lower: Sign) -> Link { Link { upper, lower, margin: 0 } }
 
+pub fn Link.is_tie(self) -> Bool { @margin == 0 }
+
 pub spec fn Link.holds(self, cipher: Cipher) -> Bool {
   cipher.value(@upper) >= cipher.value(@lower) + @margin
 }

@@ -87,7 +87,7 @@ fn bounds_from(clues: [Clue]) -> Bounds {
   bounds
 }
 
-fn links_in(rounds: [Round]) -> List<Link> {
+pub fn links_in(rounds: [Round]) -> List<Link> {
   claim every cipher: Cipher {
     if rounds.all(round => round.fits(cipher)) { all_hold(result, cipher) }
   }

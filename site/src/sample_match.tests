@@ -11,12 +11,18 @@
 //     Rake Bolt Moon,  Tree Eye Crown,  Wave Throne Tent,  Reed Mill Twins
 import json
 import test_tabs { BrowserTab, open_tab }
+import ./cipher { Sign, deck }
 import ./deals { Deal }
 import ./game { Phase }
 import ./samples { game_at }
+import ./signs { nickname }
 
 pub fn open_at(deal: Deal, phase: Phase) -> BrowserTab {
   tab = open_tab("/")
   tab.store(:local, "match", json.encode(game_at(1, deal, phase)))
   tab
+}
+
+pub fn sign_named(name: Str) -> Sign {
+  deck.first_where(sign => nickname(sign) == name) else panic("no sign has that name")
 }

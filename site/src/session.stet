@@ -3,6 +3,7 @@ import storage
 import ./cipher { Sign, deck }
 import ./game { Game }
 import ./notebook { Notebook }
+import ./seats { Seat }
 
 var first_game = random_game()
 live saved = storage.slot("match", @first_game)
@@ -13,6 +14,9 @@ pub live notes = Notebook(@evidence)
 
 // The values that each sign may have, in the order of the deck.
 pub live possible = deck.map(sign => @notes.possible_values(sign))
+pub live deciphered_count = @possible.count(values => values.size == 1)
+
+pub live face_up = Seat.all.filter_map(seat => @current.face_up(seat))
 
 fn random_game() -> Game { Game(u32(Random.below(1 << 32))) }
 

@@ -1,0 +1,34 @@
+.chart { display: block; width: 100%; overflow: visible; }
+
+/* The chart moves once the cards on the table have been turned over. */
+.chart { --settle: 0.8s 0.4s ease-in-out; }
+
+text { dominant-baseline: central; text-anchor: middle; }
+.title { fill: var(--pigment); font-size: 15px; font-style: italic; }
+.numeral { fill: var(--ink); font-size: 17px; font-weight: 700; }
+.lane { fill: var(--wash); }
+.rule { stroke: #33271b1c; }
+
+.thread path { stroke: var(--pigment); stroke-width: 1.2; opacity: 0.3; transition: d var(--settle); }
+.thread circle { fill: var(--pigment); opacity: 0; transition: all var(--settle); }
+.thread .possible { opacity: 0.5; }
+
+.line {
+  fill: none;
+  stroke: var(--ink);
+  stroke-opacity: 0.45;
+  marker-end: url(#arrowhead);
+  transition: d var(--settle), stroke 0.4s;
+  animation: draw 0.6s 0.5s backwards;
+}
+
+marker { overflow: visible; fill: var(--pencil); fill: context-stroke; }
+.tie { stroke-dasharray: 5 3; marker-end: none; }
+.newest { stroke: var(--red-ink); stroke-opacity: 1; stroke-width: 2.2; }
+
+.token { transition: translate var(--settle); }
+.token rect { fill: var(--paper); stroke: #33271b55; stroke-dasharray: 2 2; }
+.known rect { fill: var(--clay); stroke: var(--pigment); stroke-dasharray: none; stroke-width: 2; }
+.in-play rect { filter: drop-shadow(0 0 2px #f0a500) drop-shadow(0 0 4px #f0a500); }
+
+@keyframes draw { from { opacity: 0; } }

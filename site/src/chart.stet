@@ -1,0 +1,91 @@
+// The notebook's drawing of the known order.
+import ./bounds { Link }
+import ./cards { Strokes }
+import ./chart_layout { Layout, Thread, is_evident, threads }
+import ./cipher { Script, all_values, script_of }
+import ./notebook { links_in }
+import ./session
+import ./signs { nickname }
+import ./wording { values_in_full }
+
+pub view Chart() {
+  var layout = layout_for_window()
+  live all_threads = threads(session.possible)
+  live newest: List<Link> = session.current.judged_round().map(round => links_in([round])) else []
+
+  task follow_window {
+    loop {
+      await Window.wait_for(["resize"])
+      @layout = layout_for_window()
+    }
+  }
+
+  <svg class="chart" viewBox={@layout.view_box()} role="group" aria-label="The known order">
+    <Paper layout={@layout}/>
+    for thread in @all_threads { <Beads thread={thread} layout={@layout}/> }
+    for link in Set.of(session.notes.links) key link {
+      if is_evident(link, @all_threads) and not @newest.has(link) { continue }
+      // A tie is a link each way, and one line does for both.
+      if link.is_tie() and link.upper > link.lower { continue }
+      <path
+        class="line"
+        class.tie={link.is_tie()}
+        class.newest={@newest.has(link)}
+        d={@layout.link_path(link, @all_threads)}
+      />
+    }
+    for thread in @all_threads { <Token thread={thread} layout={@layout}/> }
+  </svg>
+}
+
+fn layout_for_window() -> Layout {
+  if Window.size().0 < 600 { :sideways } else { :upright }
+}
+
+view Paper(layout: Layout) {
+  <g aria-hidden="true">
+    <marker id="arrowhead" orient="auto" markerUnits="userSpaceOnUse">
+      <path d="M0 0L-7-3.2V3.2Z"/>
+    </marker>
+    for script in Script.all {
+      <path class="lane {script.name}" d={layout.lane_path(script)}/>
+      <text class="title {script.name}" transform={layout.title_transform(script)}>
+        "{script.title} script"
+      </text>
+    }
+    for value in all_values {
+      at = layout.numeral_point(value)
+      <path class="rule" d={layout.rule_path(value)}/>
+      <text class="numeral" x={at.x} y={at.y}>"{value}"</text>
+    }
+  </g>
+}
+
+// A sign's thread, with a bead at each value that the sign may have.
+view Beads(thread: Thread, layout: Layout) {
+  <g class="thread {script_of(thread.sign).name}" data-sign={thread.sign}>
+    <path d={layout.thread_path(thread)}/>
+    for value in all_values {
+      at = layout.point(thread.across, F64(value))
+      <circle class.possible={session.possible[thread.sign].has(value)} cx={at.x} cy={at.y} r="3"/>
+    }
+  </g>
+}
+
+view Token(thread: Thread, layout: Layout) {
+  live sign = thread.sign
+  live at = layout.point(thread.across, thread.middle())
+
+  <g
+    class="token {script_of(@sign).name}"
+    class.known={thread.low == thread.high}
+    class.in-play={session.face_up.has(@sign)}
+    style.translate="{@at.x}px {@at.y}px"
+    data-sign={@sign}
+    role="img"
+    aria-label="{nickname(@sign)} is worth {values_in_full(session.possible[@sign])}"
+  >
+    <rect x="-12" y="-14" width="24" height="28" rx="5"/>
+    <g transform="scale(0.8)"><Strokes sign={@sign}/></g>
+  </g>
+}

@@ -1,0 +1,61 @@
+import test_tabs { BrowserTab, css }
+import ./sample_match { open_at, sign_named }
+
+with test_tabs
+
+// Reads where a sign is drawn, as "x y".
+fn position(tab: BrowserTab, name: Str) -> Text {
+  style = tab.attribute(css(".token[data-sign='{sign_named(name)}']"), "style") else ""
+  style.replace("translate:", "").replace("px", "").replace(";", "").trim()
+}
+
+fn height_of(tab: BrowserTab, value: Int) -> Text {
+  tab.attribute(css(".numeral", text: "{value}"), "y") else panic("that numeral isn't drawn")
+}
+
+fn beads(tab: BrowserTab, name: Str) -> List<Int> {
+  thread = ".thread[data-sign='{sign_named(name)}']"
+  all_values
+    .map(value => Int(value))
+    .filter(value => tab.count(css("{thread} .possible[cy='{height_of(tab, value)}']")) == 1)
+}
+
+// No two signs share a thread, so the x of each end says which sign it touches.
+fn has_line(tab: BrowserTab, kind: Str, from: Str, to: Str) -> Bool {
+  (start, end) = (position(tab, from), position(tab, to))
+  tab.count(css("{kind}[d^='M{start.cut(' ').0} '][d*=', {end.cut(' ').0} ']")) == 1
+}
+
+test "at first the chart has the player's three clues, and none of the rivals'" {
+  tab = open_at(1, :translating)
+  expect tab.is_visible("3 of 27 signs deciphered")
+  expect (tab.count(css(".token.known")), tab.count(css(".line"))) == (3, 0)
+  for (name, value) in [("Bow", 9), ("Reed", 7), ("Dart", 5)] {
+    expect position(tab, name).ends_with(" {height_of(tab, value)}")
+  }
+
+  expect beads(tab, "Knot") == [1, 2, 3, 4, 5, 6, 8, 9]
+}
+
+test "a round's lines join its signs, and its winners rise" {
+  // Bolt and Moon tied above Rake, which is 3. Neither is 9, which Bow is, or 7, which Reed is.
+  tab = open_at(1, :judged)
+  expect beads(tab, "Bolt") == [4, 5, 6, 8] and beads(tab, "Moon") == [4, 5, 6, 8]
+  expect position(tab, "Bolt").ends_with(" {height_of(tab, 6)}")
+  expect has_line(tab, ".newest.tie", "Bolt", "Moon")
+  expect has_line(tab, ".newest:not(.tie)", each("Bolt", "Moon"), "Rake")
+}
+
+test "an old line is kept only while the beads don't show it" {
+  tab = open_at(1, :scored)
+  expect has_line(tab, ".line", "Eye", "Tree") and has_line(tab, ".line", "Wave", "Tent")
+  expect not has_line(tab, ".line", "Bolt", "Rake")
+  expect tab.count(css(".newest")) == 0
+}
+
+test "on a phone, the values run across the page" {
+  tab = open_at(1, :translating)
+  tab.resize(390, 800)
+  seven = tab.attribute(css(".numeral", text: "7"), "x") else "none"
+  expect position(tab, "Reed").starts_with("{seven} ")
+}

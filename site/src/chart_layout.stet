@@ -1,0 +1,94 @@
+// Where everything goes in the notebook's chart. Each sign has a thread of its own, and hangs on it
+// halfway between the least and the most that it could be worth.
+import ./bounds { Link }
+import ./cipher { Script, Sign, Value, deck, script_of, script_size }
+
+const margin = 22.0
+const thread_gap = 26.0
+const token_reach = 14.0
+const lane_gap = 6.0
+const lane_width = thread_gap * F64(script_size)
+
+pub data Point { x: F64, y: F64 }
+
+// A sign's place in the chart. Each script's threads are sorted, so that they end as a staircase.
+pub data Thread { key sign: Sign, across: F64, low: Value, high: Value }
+
+pub fn Thread.middle(self) -> F64 { F64(@low + @high) / 2.0 }
+
+// Gives a thread for each sign, in the order of the deck.
+pub fn threads(possible: [List<Value>]) -> List<Thread> {
+  ends = possible.map(values => (values[0], values[values.size - 1]))
+  deck.map(sign => {
+    script = script_of(sign)
+    lane = script.signs().sorted_by(other => ends[other].0 + ends[other].1)
+    place = lane.find(sign) else panic("a sign isn't in its own script")
+    across = lane_start(script) + (F64(place) + 0.5) * thread_gap
+    Thread { sign, across, low: ends[sign].0, high: ends[sign].1 }
+  })
+}
+
+// Whether the two threads show this link by themselves, so that its line can be rubbed out.
+pub fn is_evident(link: Link, all_threads: [Thread]) -> Bool {
+  all_threads[link.upper].low > all_threads[link.lower].high
+}
+
+fn lane_start(script: Script) -> F64 { margin + F64(Int(script)) * (lane_width + lane_gap) }
+
+// Values rise up the page, except on a phone, where they run from left to right.
+pub table Layout | step: F64 {
+  upright        | 46.0
+  sideways       | 35.0
+}
+
+pub fn Layout.point(self, across: F64, value: F64) -> Point {
+  match self {
+    :upright => Point { x: across, y: margin + (F64(script_size) + 0.5 - value) * @step }
+    :sideways => Point { x: margin + (value - 0.5) * @step, y: across }
+  }
+}
+
+pub fn Layout.view_box(self) -> Text {
+  (across, along) = (lane_start(:star) + lane_width, margin + F64(script_size) * @step)
+  if self == :upright { "0 0 {across} {along}" } else { "0 0 {along} {across}" }
+}
+
+pub fn Layout.numeral_point(self, value: Value) -> Point { @point(margin / 2.0, F64(value)) }
+
+pub fn Layout.title_transform(self, script: Script) -> Text {
+  (across, along) = (lane_start(script) + lane_width / 2.0, margin / 2.0)
+  match self {
+    :upright => "translate({across} {along})"
+    :sideways => "translate({along} {across}) rotate(-90)"
+  }
+}
+
+// The rest are SVG paths.
+
+fn Layout.at(self, across: F64, value: F64) -> Text {
+  point = @point(across, value)
+  "{point.x} {point.y}"
+}
+
+pub fn Layout.lane_path(self, script: Script) -> Text {
+  (from, to, top) = (lane_start(script), lane_start(script) + lane_width, F64(script_size) + 0.5)
+  "M{@at(from, 0.5)} L{@at(from, top)} L{@at(to, top)} L{@at(to, 0.5)} Z"
+}
+
+pub fn Layout.rule_path(self, value: Value) -> Text {
+  "M{@at(margin, F64(value))} L{@at(lane_start(:star) + lane_width, F64(value))}"
+}
+
+pub fn Layout.thread_path(self, thread: Thread) -> Text {
+  "M{@at(thread.across, F64(thread.low))} L{@at(thread.across, F64(thread.high))}"
+}
+
+// A link leaves the foot of its winner and comes down on its loser. A tie arches from top to top.
+pub fn Layout.link_path(self, link: Link, all_threads: [Thread]) -> Text {
+  (upper, lower) = (all_threads[link.upper], all_threads[link.lower])
+  (edge, direction) = (token_reach / @step, if link.is_tie() { 1.0 } else { -1.0 })
+  (start, end) = (upper.middle() + direction * edge, lower.middle() + edge)
+  pull = max((start - end) / 2.0, 0.9)
+  "M{@at(upper.across, start)} C{@at(upper.across, start + direction * pull)} "
+    + "{@at(lower.across, end + pull)}, {@at(lower.across, end)}"
+}

@@ -1,0 +1,45 @@
+// The player's notebook, which lies open beside the table.
+import ./chart { Chart }
+import ./cipher { deck_size }
+import ./session
+
+pub view NotebookPage() {
+  <section class="notebook light" aria-label="Your notebook">
+    <header>
+      <h2>"Your notebook"</h2>
+      <p class="deciphered">"{session.deciphered_count} of {deck_size} signs deciphered"</p>
+    </header>
+    <Chart/>
+    <Legend/>
+  </section>
+}
+
+view Legend() {
+  <ul class="legend">
+    <li>
+      <svg viewBox="0 0 24 24" aria-hidden="true">
+        <path d="M12 3V21"/>
+        for y in [3, 12, 21] { <circle cx="12" cy={y} r="2"/> }
+      </svg>
+      "A bead is a value not yet ruled out. A sign hangs midway along its beads."
+    </li>
+    <li>
+      <svg viewBox="0 0 24 24" aria-hidden="true">
+        <path d="M3 1C3 11 19 8 19 22m-3-5l3 5l3-5"/>
+      </svg>
+      "An arrow runs from a winner to a sign it beat, until the beads alone show that."
+    </li>
+    <li>
+      <svg viewBox="0 0 24 24" aria-hidden="true">
+        <rect x="3" y="2" width="18" height="20" rx="4"/>
+      </svg>
+      "A solid frame means that a sign's value is certain."
+    </li>
+    <li>
+      <svg viewBox="0 0 24 24" aria-hidden="true">
+        <path d="M2 18C2 4 22 4 22 18" stroke-dasharray="4 3"/>
+      </svg>
+      "A dashed arch joins signs that tied."
+    </li>
+  </ul>
+}
