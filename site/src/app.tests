@@ -71,3 +71,15 @@ test "a reload or a second tab finds the match where it was left" {
   expect tab.texts(css(".cloth")) == before
   expect open_tab("/").texts(css(".cloth")) == before
 }
+
+test "each card says what the notebook can promise of it" {
+  // Bolt and Moon are face up. Bolt could be 8, so even the 7 is unsure.
+  tab = open_at(1, :playing)
+  expect tab.texts(css(".forecast")) == List.filled(6, "unsure")
+
+  // Gate and Cross are face up, and the rounds have put Cross between 4 and 7.
+  last_deal = open_at(4, :playing)
+  expect last_deal.texts(css(".spot .nickname")) == ["Gate", "Cross"]
+  expect last_deal.texts(css(".hand .worth"))[..4] == ["2", "8", "8", "4–6"]
+  expect last_deal.texts(css(".forecast"))[..4] == ["loses", "wins", "wins", "unsure"]
+}

@@ -20,6 +20,20 @@ button {
 .ready { cursor: pointer; }
 .spent { opacity: 0.6; }
 
+.forecast {
+  display: block;
+  width: var(--card-width);
+  height: 1.1rem;
+  margin-top: 0.15rem;
+  color: var(--dim-sand);
+  font-size: 0.78rem;
+  text-align: center;
+  white-space: nowrap;
+}
+
+.wins, .holds { color: var(--gold); font-weight: 700; }
+.loses { color: #9fd0ee; font-weight: 700; }
+
 /* On a phone, the hand takes two rows. */
 @container (max-width: 25rem) {
   .hand { --card-width: min(4.3rem, 200cqw / (var(--dealt) + 1) - 0.3rem); }

@@ -2,6 +2,7 @@
 import ./cards { Card }
 import ./cipher { Sign }
 import ./deals { rounds_in, spare_cards }
+import ./forecast { forecast }
 import ./session
 import ./signs { nickname }
 import ./wording { values_in_full }
@@ -23,6 +24,7 @@ view HandCard(sign: Sign) {
   live can_translate = session.current.can_translate(sign)
   live can_play = session.current.can_play(sign)
   live verb = if @can_translate { "Translate " } else if @can_play { "Play " } else { "" }
+  live prospect = forecast(session.notes, sign, session.face_up)
 
   fn choose() {
     if @can_play {
@@ -38,8 +40,12 @@ view HandCard(sign: Sign) {
     class.ready={@can_translate or @can_play}
     class.spent={session.current.phase == :translating and not @can_translate}
     aria-label="{@verb}{nickname(sign)}, worth {values_in_full(@values)}"
+    aria-describedby="forecast-{sign}"
     on.click={choose()}
   >
     <Card sign={sign} values={@values}/>
+    <span class="forecast {@prospect.name}" id="forecast-{sign}">
+      if @can_play { {@prospect.label} }
+    </span>
   </button>
 }

@@ -50,7 +50,7 @@ pub fn Notebook.compare(self, a: Sign, b: Sign) -> Comparison {
   if @rules_out(above(a, b)) and @rules_out(above(b, a)) { :equal } else { :unknown }
 }
 
-fn Notebook.rules_out(self, link: Link) -> Bool {
+pub fn Notebook.rules_out(self, link: Link) -> Bool {
   claim every cipher: Cipher {
     if @admits(cipher) and link.holds(cipher) { not result }
   }
