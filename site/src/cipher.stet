@@ -28,9 +28,9 @@ pub fn Script.signs(self) -> List<Sign> {
 }
 
 pub type Cipher { values: [Value; deck_size] }
-  // No two signs of a script are worth the same.
-  claim every a: Sign {
-    every b: Sign {
+  // No two signs of a script are worth the same. A saved cipher is tested for this as it's read.
+  claim every a in 0..deck_size {
+    every b in 0..deck_size {
       if a != b and script_of(a) == script_of(b) { @values[a] != @values[b] }
     }
   }

@@ -1,3 +1,4 @@
+import json
 import ./cipher { deck }
 import ./notebook { Notebook }
 import ./samples { game_at }
@@ -58,4 +59,18 @@ test "a move that's out of turn, or isn't allowed, changes nothing" {
   }
 
   expect game == before
+}
+
+test "a saved match reads back, unless it has been changed to break a rule" {
+  game = game_at(1, 1, :judged)
+  saved = json.encode(game)
+  expect json.try_decode<Game>(saved) == game
+
+  (honest, forged) = each(
+    (`"values":[7,4,`, `"values":[4,4,`),
+    (`"value":9`, `"value":8`),
+    (`"you":false`, `"you":true`),
+    (`"judged"`, `"revealed"`),
+  )
+  expect json.try_decode<Game>(saved.replace(honest, forged)) is none
 }
