@@ -55,4 +55,16 @@ marker { overflow: visible; fill: var(--pigment); }
 .gauge i { flex: 1; height: 0.25em; background: currentColor; opacity: 0.18; }
 .gauge .possible { opacity: 1; }
 
+.sign-chip { color: var(--pigment); font-weight: 600; white-space: nowrap; }
+
+.sign-chip .glyph {
+  display: inline-block;
+  width: 1.6em;
+  margin-right: 0.3em;
+  padding: 0.1em;
+  border-radius: 0.3em;
+  background: var(--clay);
+  vertical-align: middle;
+}
+
 @keyframes write { from { opacity: 0; scale: 1.6; } }

@@ -48,3 +48,8 @@ pub view CardBack() {
     </svg>
   </span>
 }
+
+// A sign and its nickname, small enough to go in a sentence.
+pub view Chip(sign: Sign) {
+  <span class="sign-chip {script_of(sign).name}"><Glyph sign={sign}/>{nickname(sign)}</span>
+}

@@ -10,8 +10,15 @@ text { dominant-baseline: central; text-anchor: middle; }
 .rule { stroke: #33271b1c; }
 
 .thread path { stroke: var(--pigment); stroke-width: 1.2; opacity: 0.3; transition: d var(--settle); }
-.thread circle { fill: var(--pigment); opacity: 0; transition: all var(--settle); }
-.thread .possible { opacity: 0.5; }
+
+.thread circle {
+  fill: var(--pigment);
+  fill-opacity: 0;
+  opacity: 0.5;
+  transition: cx var(--settle), cy var(--settle), fill-opacity var(--settle);
+}
+
+.thread .possible { fill-opacity: 1; }
 
 .line {
   fill: none;
@@ -26,9 +33,15 @@ marker { overflow: visible; fill: var(--pencil); fill: context-stroke; }
 .tie { stroke-dasharray: 5 3; marker-end: none; }
 .newest { stroke: var(--red-ink); stroke-opacity: 1; stroke-width: 2.2; }
 
-.token { transition: translate var(--settle); }
+.token { cursor: pointer; transition: translate var(--settle), opacity 0.15s; }
 .token rect { fill: var(--paper); stroke: #33271b55; stroke-dasharray: 2 2; }
 .known rect { fill: var(--clay); stroke: var(--pigment); stroke-dasharray: none; stroke-width: 2; }
 .in-play rect { filter: drop-shadow(0 0 2px #f0a500) drop-shadow(0 0 4px #f0a500); }
+
+.faded { opacity: 0.15; }
+.token.faded { opacity: 0.4; }
+.subject rect { stroke: var(--ink); stroke-width: 3; }
+.subject > path, .subject .possible { opacity: 1; }
+.mark { fill: var(--ink); font-size: 13px; font-weight: 700; pointer-events: none; }
 
 @keyframes draw { from { opacity: 0; } }

@@ -6,6 +6,7 @@ import ./cipher { Script, all_values, script_of }
 import ./notebook { links_in }
 import ./session
 import ./signs { nickname }
+import ./study
 import ./wording { values_in_full }
 
 pub view Chart() {
@@ -29,6 +30,7 @@ pub view Chart() {
       if link.is_tie() and link.upper > link.lower { continue }
       <path
         class="line"
+        class.faded={study.subject is some(sign) and sign != link.upper and sign != link.lower}
         class.tie={link.is_tie()}
         class.newest={@newest.has(link)}
         d={@layout.link_path(link, @all_threads)}
@@ -63,7 +65,12 @@ view Paper(layout: Layout) {
 
 // A sign's thread, with a bead at each value that the sign may have.
 view Beads(thread: Thread, layout: Layout) {
-  <g class="thread {script_of(thread.sign).name}" data-sign={thread.sign}>
+  <g
+    class="thread {script_of(thread.sign).name}"
+    class.faded={study.subject is some(sign) and sign != thread.sign}
+    class.subject={study.subject == thread.sign}
+    data-sign={thread.sign}
+  >
     <path d={layout.thread_path(thread)}/>
     for value in all_values {
       at = layout.point(thread.across, F64(value))
@@ -75,17 +82,31 @@ view Beads(thread: Thread, layout: Layout) {
 view Token(thread: Thread, layout: Layout) {
   live sign = thread.sign
   live at = layout.point(thread.across, thread.middle())
+  live is_subject = study.subject == @sign
+  live standing = study.standings.get(@sign)
 
   <g
     class="token {script_of(@sign).name}"
     class.known={thread.low == thread.high}
     class.in-play={session.face_up.has(@sign)}
+    class.subject={@is_subject}
+    class.faded={@standing == :unknown}
     style.translate="{@at.x}px {@at.y}px"
     data-sign={@sign}
-    role="img"
+    role="button"
+    tabindex="0"
+    aria-pressed={study.pinned == @sign}
     aria-label="{nickname(@sign)} is worth {values_in_full(session.possible[@sign])}"
+    on.pointerenter={study.point_at(@sign)}
+    on.pointerleave={study.point_at(none)}
+    on.click={study.toggle_pin(@sign)}
+    on.keydown.enter={study.toggle_pin(@sign)}
+    on.keydown.space.prevent={study.toggle_pin(@sign)}
   >
     <rect x="-12" y="-14" width="24" height="28" rx="5"/>
     <g transform="scale(0.8)"><Strokes sign={@sign}/></g>
+    if not @is_subject and @standing is some(standing) {
+      <text class="mark" y="-22">{standing.mark}</text>
+    }
   </g>
 }

@@ -59,3 +59,28 @@ test "on a phone, the values run across the page" {
   seven = tab.attribute(css(".numeral", text: "7"), "x") else "none"
   expect position(tab, "Reed").starts_with("{seven} ")
 }
+
+test "a sign's entry lists what's known to be above, beside and below it" {
+  // Bolt tied with Moon, and is 4, 5, 6 or 8. So it's below the 9 and above the 3, and can't be
+  // placed against the 5 or the 7.
+  tab = open_at(1, :judged)
+  tab.click("Bolt is worth 4–6 or 8")
+  expect tab.texts(css(".entry p")) == ["Bolt is worth 4–6 or 8."]
+  expect tab.texts(css(".entry dd")) == ["Bow", "Moon", "Rake"]
+  for (name, mark) in [("Bow", "▲"), ("Moon", "="), ("Rake", "▼")] {
+    expect tab.texts(css(".token[data-sign='{sign_named(name)}'] .mark")) == [mark]
+  }
+
+  expect tab.count(css(".token.faded")) == 23
+  tab.press_in("Bolt is worth 4–6 or 8", "enter")
+  expect tab.count(css(".entry")) == 0
+}
+
+test "pointing at a card looks it up, until it's played" {
+  tab = open_at(1, :playing)
+  tab.hover("Play Dart, worth 5")
+  expect tab.texts(css(".entry p")) == ["Dart is worth 5, by your own translation."]
+  expect tab.texts(css(".entry dd")) == ["Bow, Reed", "none known", "Rake"]
+  tab.click("Play Dart, worth 5")
+  expect tab.count(css(".entry")) == 0
+}

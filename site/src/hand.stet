@@ -5,6 +5,7 @@ import ./deals { rounds_in, spare_cards }
 import ./forecast { forecast }
 import ./session
 import ./signs { nickname }
+import ./study
 import ./wording { values_in_full }
 
 pub view Hand() {
@@ -41,6 +42,10 @@ view HandCard(sign: Sign) {
     class.spent={session.current.phase == :translating and not @can_translate}
     aria-label="{@verb}{nickname(sign)}, worth {values_in_full(@values)}"
     aria-describedby="forecast-{sign}"
+    on.pointerenter={study.point_at(sign)}
+    on.pointerleave={study.point_at(none)}
+    on.focus={study.point_at(sign)}
+    on.blur={study.point_at(none)}
     on.click={choose()}
   >
     <Card sign={sign} values={@values}/>

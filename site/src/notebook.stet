@@ -5,7 +5,12 @@ import ./cipher { Cipher, Sign, Value, all_values, deck_size }
 import ./evidence { Clue, Evidence, Round }
 import ./seats { Seat }
 
-pub type Comparison = higher | equal | lower | unknown
+pub table Comparison | mark: Str {
+  higher             | "▲"
+  equal              | "="
+  lower              | "▼"
+  unknown            | ""
+}
 
 pub spec fn Comparison.holds(self, a: Value, b: Value) -> Bool {
   match self {

@@ -1,7 +1,9 @@
 // The player's notebook, which lies open beside the table.
 import ./chart { Chart }
 import ./cipher { deck_size }
+import ./entry { Entry }
 import ./session
+import ./study
 
 pub view NotebookPage() {
   <section class="notebook light" aria-label="Your notebook">
@@ -10,7 +12,9 @@ pub view NotebookPage() {
       <p class="deciphered">"{session.deciphered_count} of {deck_size} signs deciphered"</p>
     </header>
     <Chart/>
-    <Legend/>
+    <div class="footnotes">
+      if study.subject is some(sign) { <Entry sign={sign}/> } else { <Legend/> }
+    </div>
   </section>
 }
 
@@ -42,4 +46,5 @@ view Legend() {
       "A dashed arch joins signs that tied."
     </li>
   </ul>
+  <p class="hint">"Point at any sign, or tap it, to see what's known to be above and below it."</p>
 }

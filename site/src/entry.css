@@ -1,0 +1,15 @@
+p { margin: 0.2rem 0 0.25rem; }
+
+dl {
+  display: grid;
+  grid-template-columns: max-content 1fr;
+  gap: 0 0.8rem;
+  margin: 0;
+  font-size: 0.88rem;
+  line-height: 1.3;
+}
+
+dt { color: var(--pencil); font: inherit; }
+dt span { display: inline-block; width: 1.3em; }
+dd { margin: 0; }
+i { color: var(--pencil); }

@@ -1,0 +1,45 @@
+// The notebook's entry for one sign: what it may be worth, and how it compares with the others.
+import ./cards { Chip }
+import ./cipher { Sign, deck }
+import ./notebook { Comparison }
+import ./session
+import ./signs { nickname }
+import ./study
+import ./wording { values_in_full }
+
+pub view Entry(sign: Sign) {
+  live values = session.possible[sign]
+
+  <div class="entry">
+    <p>
+      <Chip sign={sign}/>
+      " is worth "
+      <b>{values_in_full(@values)}</b>
+      if session.evidence.has_clue(sign) {
+        ", by your own translation."
+      } else if @values.size == 1 {
+        ", by deduction."
+      } else {
+        "."
+      }
+    </p>
+    <dl>
+      <Relatives sign={sign} standing={:higher} title="Worth more"/>
+      <Relatives sign={sign} standing={:equal} title="The same"/>
+      <Relatives sign={sign} standing={:lower} title="Worth less"/>
+    </dl>
+  </div>
+}
+
+view Relatives(sign: Sign, standing: Comparison, title: Str) {
+  live found = deck.filter(other => other != sign and study.standings.get(other) == standing)
+
+  <dt><span aria-hidden="true">{standing.mark}</span>{title}</dt>
+  <dd class={standing.name}>
+    if @found.is_empty() {
+      <i>"none known"</i>
+    } else {
+      {@found.map(other => Text(nickname(other))).join(", ")}
+    }
+  </dd>
+}
