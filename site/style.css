@@ -59,6 +59,12 @@ body {
   gap: 1.5rem;
 }
 
+/* Tables are ruled straight onto whatever they lie on. */
+.ledger, .ledger :is(table, thead, tr, td) { background: none; box-shadow: none; }
+.ledger { border: 0; }
+.ledger :is(th, td) { padding: 0.2rem 0.3rem; font-size: 0.95rem; }
+.notebook .ledger th { background: var(--paper); }
+
 @media (max-width: 1099px) {
   .page { max-width: 50rem; }
   .tent { grid-template-columns: minmax(0, 1fr); }

@@ -83,3 +83,26 @@ test "each card says what the notebook can promise of it" {
   expect last_deal.texts(css(".hand .worth"))[..4] == ["2", "8", "8", "4–6"]
   expect last_deal.texts(css(".forecast"))[..4] == ["loses", "wins", "wins", "unsure"]
 }
+
+test "the page says what a round taught the notebook" {
+  // Bolt loses 1, 2 and 7, and Moon loses 1, 2, 3 and 9.
+  expect open_at(1, :judged).is_visible("Your notebook rules out 7 more values.")
+}
+
+test "the notebook lists the completed rounds, with the newest first" {
+  fresh = open_at(1, :playing)
+  fresh.click("Rounds")
+  expect fresh.is_visible("No round has been played yet.")
+
+  tab = open_at(2, :judged)
+  tab.click("Rounds")
+  expect tab.texts(css(".round-log thead th")) == ["Deal · Round", "You", "Okoro", "Vance"]
+  expect tab.texts(css(".round-log tbody :is(th, td)")).chunks(4).list().map(row => row.join(", "))
+    == [
+      "2 · 1, Tent, Bow (highest), Cross",
+      "1 · 4, Reed (highest), Mill, Twins",
+      "1 · 3, Wave (highest), Throne, Tent",
+      "1 · 2, Tree, Eye (highest), Crown (highest)",
+      "1 · 1, Rake, Bolt (highest), Moon (highest)",
+    ]
+}

@@ -19,6 +19,16 @@ pub table rounds_before(deal: Deal) -> Size {
   4 => 15
 }
 
+// Names a round by its deal and its number there, given its index in the whole match.
+pub fn round_label(index: Int) -> Text {
+  var deal: Deal = deal_count
+  while rounds_before(deal) > index { deal -= 1 }
+
+  "{deal} · {index - rounds_before(deal) + 1}"
+}
+
+expect [0, 3, 4, 21].map(round_label) == ["1 · 1", "1 · 4", "2 · 1", "4 · 7"]
+
 // The whole deck is shuffled afresh for each deal.
 pub fn deal_hands(seed: u32, deal: Deal) -> BySeat<List<Sign>> {
   var rng = random.stream(seed, deal), cards = deck

@@ -11,6 +11,7 @@ header { display: flex; flex-wrap: wrap; align-items: baseline; gap: 0 0.8rem; m
 h2 { margin: 0; font-size: 1.35rem; font-style: italic; font-weight: 600; }
 .deciphered { margin: 0 auto 0 0; color: var(--pencil); font-size: 0.92rem; }
 
+.leaf { margin: 0; padding: 0; }
 .footnotes { min-height: 7.3rem; }
 .hint { margin: 0.5rem 0 0; font-size: 0.88rem; font-style: italic; text-align: center; }
 

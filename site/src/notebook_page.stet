@@ -1,20 +1,45 @@
 // The player's notebook, which lies open beside the table.
+import widgets/tabs
 import ./chart { Chart }
 import ./cipher { deck_size }
 import ./entry { Entry }
+import ./round_log { RoundLog }
 import ./session
 import ./study
 
+table Leaf | title: Str {
+  order    | "Order"
+  rounds   | "Rounds"
+}
+
 pub view NotebookPage() {
+  var open_leaf = Leaf.order
+
   <section class="notebook light" aria-label="Your notebook">
     <header>
       <h2>"Your notebook"</h2>
       <p class="deciphered">"{session.deciphered_count} of {deck_size} signs deciphered"</p>
+      <tabs.Tabs
+        id="leaves"
+        aria-label="Pages"
+        items={Leaf.all}
+        selected={@open_leaf}
+        on.select={@open_leaf = value}
+      >
+        view label(leaf) { {leaf.title} }
+      </tabs.Tabs>
     </header>
-    <Chart/>
-    <div class="footnotes">
-      if study.subject is some(sign) { <Entry sign={sign}/> } else { <Legend/> }
-    </div>
+    <tabs.Panel id="leaves" class="leaf">
+      match @open_leaf {
+        :order => {
+          <Chart/>
+          <div class="footnotes">
+            if study.subject is some(sign) { <Entry sign={sign}/> } else { <Legend/> }
+          </div>
+        }
+        :rounds => <RoundLog/>
+      }
+    </tabs.Panel>
   </section>
 }
 

@@ -1,5 +1,6 @@
 // Says what has just happened and what to do next, and has the buttons for doing it.
 import ./deals { deal_count, rounds_in }
+import ./findings { findings }
 import ./scoring { exact_bonus, near_bonus }
 import ./seats { Seat }
 import ./session
@@ -49,7 +50,10 @@ view Message() {
       <h3>{lead_message(@game.leader).0}</h3>
       <p>{lead_message(@game.leader).1}</p>
     }
-    :judged => if @game.judged_round() is some(round) { <h3>{verdict(round)}</h3> }
+    :judged => if @game.judged_round() is some(round) {
+      <h3>{verdict(round)}</h3>
+      <p>{findings(session.evidence)}</p>
+    }
     :scored | :revealed => {
       <h3>"Deal {@game.deal} is over."</h3>
       <p>
