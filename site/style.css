@@ -35,6 +35,9 @@ body {
   color: var(--sand);
 }
 
+button.primary { background: var(--gold); color: var(--ink); font-size: 1rem; font-weight: 700; }
+button.primary:hover { background: #ffd985; }
+
 .masthead {
   display: flex;
   flex-wrap: wrap;
@@ -60,7 +63,7 @@ body {
 }
 
 /* Tables are ruled straight onto whatever they lie on. */
-.ledger, .ledger :is(table, thead, tr, td) { background: none; box-shadow: none; }
+.ledger, .ledger :is(table, thead, tr, th, td) { background: none; box-shadow: none; }
 .ledger { border: 0; }
 .ledger :is(th, td) { padding: 0.2rem 0.3rem; font-size: 0.95rem; }
 .notebook .ledger th { background: var(--paper); }

@@ -12,8 +12,6 @@
 h3 { margin: 0; color: #fff5df; font-size: 1.15rem; font-weight: 600; }
 p { max-width: 32rem; margin: 0.1rem 0 0; color: var(--dim-sand); font-size: 0.92rem; line-height: 1.25; }
 
-button.primary { background: var(--gold); color: var(--ink); font-size: 1rem; font-weight: 700; }
-
 .wagers { display: flex; flex-wrap: wrap; justify-content: center; gap: min(0.45rem, 1cqw); }
 
 .wagers button {

@@ -43,6 +43,9 @@ view PlayedCard(index: Int, seat: Seat) {
 
   <span class="logged" class.highest={round.is_highest.at(seat)}>
     <Chip sign={sign}/>
+    if session.current.inscription() is some(secret) {
+      <b class="true-value">" {secret.value(sign)}"</b>
+    }
     if round.is_highest.at(seat) { <span class="sr-only">" (highest)"</span> }
   </span>
 }

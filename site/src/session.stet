@@ -25,3 +25,4 @@ pub fn wager(wins: Size) { @saved.change(it => it.wager(wins)) }
 pub fn play(sign: Sign) { @saved.change(it => it.play(sign)) }
 pub fn gather() { @saved.change(it => it.gather()) }
 pub fn close_deal() { @saved.change(it => it.close_deal()) }
+pub fn start_over() { @saved.set(random_game()) }

@@ -50,3 +50,11 @@ pub fn wager_outcome(wager: Size, wins: Size) -> Text {
   if wins == wager { return "Exactly right" }
   if wins > wager { "{wins - wager} too many" } else { "{wager - wins} too few" }
 }
+
+pub fn final_verdict(winners: [Seat]) -> Text {
+  match winners {
+    [:you] => "You win the match!"
+    [rival] => "{rival.title} wins the match."
+    else => "{names(winners)} share the match."
+  }
+}

@@ -1,0 +1,50 @@
+// Who won the match, and how each deal was scored.
+import fields
+import extra/data_table
+import ./deals { Deal }
+import ./game { Game }
+import ./seats { Seat }
+import ./session
+import ./wording { final_verdict }
+
+// The row of totals has no deal.
+data Row { title: Text, deal: Deal? }
+Row is fields.Fields
+
+pub view Results() {
+  <section class="results" aria-label="Results">
+    <header>
+      <h2>{final_verdict(session.current.front_runners())}</h2>
+      <button class="primary" on.click={if event.click_count < 2 { session.start_over() }}>
+        "Dig up another deck"
+      </button>
+    </header>
+    <ScoreSheet game={session.current}/>
+  </section>
+}
+
+view ScoreSheet(game: Game) {
+  live rows = game.scored_deals().map(deal => Row { title: "Deal {deal}", deal })
+    + [Row { title: "Total", deal: none }]
+  live columns = [data_table.column("title", "Points", sortable: false)] + Seat.all.map(
+    seat => data_table.column(seat.name, seat.title, sortable: false, has_data: false)
+  )
+  live sheet = data_table.table(@rows, row => row.title, @columns)
+
+  <data_table.Table table={@sheet} label="Scores" cards={false} class="ledger">
+    view cell(row, field) {
+      match (Seat.from_name(field), row.deal) {
+        (none, _) => "{row.title}"
+        (some(seat), none) => <b class="total">"{game.score_of(seat)}"</b>
+        (some(seat), some(deal)) => <DealScore game={game} seat={seat} deal={deal}/>
+      }
+    }
+  </data_table.Table>
+}
+
+view DealScore(game: Game, seat: Seat, deal: Deal) {
+  wager = game.wager_of(seat, deal) else return
+
+  <b>"{game.points_of(seat, deal)}"</b>
+  <small>" won {game.wins_of(seat, deal)}, wagered {wager}"</small>
+}

@@ -1,0 +1,53 @@
+import test_tabs { css }
+import ./sample_match { open_at }
+
+with test_tabs
+
+test "the inscription is revealed only at the end, and gives every sign's value" {
+  tab = open_at(4, :scored)
+  expect tab.count(css(".stele")) == 0
+  tab.click("Reveal the inscription")
+
+  lines = tab.texts(css(".verse :is(.carving text, .numeral)"))
+    .chunks(4)
+    .list()
+    .map(line => line.join(" "))
+  expect lines == [
+    "Mill Knot Crane 1", "Tent Shell Kite 2", "Rake Fish Moth 3",
+    "Cross Jar Twins 4", "Tree Boat Dart 5", "Bolt Moon Throne 6",
+    "Gate Reed Ladle 7", "Flag Eye Crown 8", "Bow Wave Sail 9",
+  ]
+
+  // Bow was a clue, and Sail tied with it. Twins never won a round.
+  gilded = tab.texts(css(".gilded text"))
+  expect gilded.has("Bow") and gilded.has("Sail") and not gilded.has("Twins")
+  expect tab.is_visible("The {gilded.size} signs that you deciphered are gilded.")
+}
+
+test "the score sheet adds up each deal" {
+  tab = open_at(4, :revealed)
+  expect tab.is_visible("Okoro wins the match.")
+  expect tab.texts(css(".results tbody :is(th, td)")).chunks(4).list().map(row => row.join(" | "))
+    == [
+      "Deal 1 | 12 won 2, wagered 2 | 5 won 2, wagered 1 | 12 won 2, wagered 2",
+      "Deal 2 | 4 won 1, wagered 2 | 12 won 2, wagered 2 | 12 won 2, wagered 2",
+      "Deal 3 | 12 won 2, wagered 2 | 12 won 2, wagered 2 | 13 won 3, wagered 3",
+      "Deal 4 | 6 won 3, wagered 2 | 13 won 3, wagered 3 | 4 won 1, wagered 2",
+      "Total | 34 | 42 | 41",
+    ]
+}
+
+test "the list of rounds gains the true values once they're revealed" {
+  tab = open_at(4, :scored)
+  tab.click("Rounds")
+  expect tab.count(css(".true-value")) == 0
+  tab.click("Reveal the inscription")
+  expect tab.texts(css(".true-value"))[..3] == ["3", "9", "5"]
+}
+
+test "another deck starts from nothing" {
+  tab = open_at(4, :revealed)
+  tab.click("Dig up another deck")
+  expect tab.is_visible("Deal 1 of 4") and tab.is_visible("3 of 27 signs deciphered")
+  expect tab.texts(css(".score")) == ["0 points", "0 points", "0 points"]
+}

@@ -1,0 +1,21 @@
+.stele { margin: 0; outline: none; animation: rise 0.9s ease-out; }
+svg { display: block; width: 100%; max-height: max(34rem, 100dvh - 7rem); }
+figcaption { margin-top: 0.3rem; color: var(--dim-sand); font-size: 0.92rem; text-align: center; }
+
+.stone { stroke: #8b7048; stroke-width: 5; stroke-linejoin: round; }
+.crack, .groove { fill: none; stroke: #5a3f1c66; stroke-width: 1.3; }
+
+text { fill: #3d2a12; dominant-baseline: central; text-anchor: middle; }
+.heading { font-size: 28px; font-variant: small-caps; letter-spacing: 2px; }
+.numeral { font-size: 30px; font-weight: 700; }
+.words { font-size: 17px; font-style: italic; text-anchor: start; }
+
+.carving rect { fill: #fff3; }
+.carving text { font-size: 12px; }
+.gilded rect { fill: #ffd96e; stroke: #a87715; stroke-width: 1.5; }
+
+/* The dust is brushed from one line after another. */
+.verse { animation: brush 0.8s calc(0.3s + var(--line) * 0.35s) backwards; }
+
+@keyframes rise { from { opacity: 0; translate: 0 3rem; } }
+@keyframes brush { from { opacity: 0; clip-path: inset(0 100% 0 0); } to { clip-path: inset(0); } }
