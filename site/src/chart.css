@@ -23,15 +23,17 @@ text { dominant-baseline: central; text-anchor: middle; }
 .line {
   fill: none;
   stroke: var(--ink);
-  stroke-opacity: 0.45;
+  stroke-opacity: 0.35;
+  marker-start: url(#pin);
   marker-end: url(#arrowhead);
+  pointer-events: none;
   transition: d var(--settle), stroke 0.4s;
   animation: draw 0.6s 0.5s backwards;
 }
 
 marker { overflow: visible; fill: var(--pencil); fill: context-stroke; }
-.tie { stroke-dasharray: 5 3; marker-end: none; }
-.newest { stroke: var(--red-ink); stroke-opacity: 1; stroke-width: 2.2; }
+.tie { stroke-dasharray: 5 3; marker-end: url(#pin); }
+.newest { stroke: var(--red-ink); stroke-opacity: 1; stroke-width: 1.8; }
 
 .token { cursor: pointer; transition: translate var(--settle), opacity 0.15s; }
 .token rect { fill: var(--paper); stroke: #33271b55; stroke-dasharray: 2 2; }

@@ -12,7 +12,6 @@ import ./wording { values_in_full }
 pub view Chart() {
   var layout = layout_for_window()
   live all_threads = threads(session.possible)
-  live newest: List<Link> = session.current.judged_round().map(round => links_in([round])) else []
 
   task follow_window {
     loop {
@@ -24,19 +23,9 @@ pub view Chart() {
   <svg class="chart" viewBox={@layout.view_box()} role="group" aria-label="The known order">
     <Paper layout={@layout}/>
     for thread in @all_threads { <Beads thread={thread} layout={@layout}/> }
-    for link in Set.of(session.notes.links) key link {
-      if is_evident(link, @all_threads) and not @newest.has(link) { continue }
-      // A tie is a link each way, and one line does for both.
-      if link.is_tie() and link.upper > link.lower { continue }
-      <path
-        class="line"
-        class.faded={study.subject is some(sign) and sign != link.upper and sign != link.lower}
-        class.tie={link.is_tie()}
-        class.newest={@newest.has(link)}
-        d={@layout.link_path(link, @all_threads)}
-      />
-    }
     for thread in @all_threads { <Token thread={thread} layout={@layout}/> }
+    // The lines go on top, since one that passed behind a sign would seem to end there.
+    <Lines all_threads={@all_threads} layout={@layout}/>
   </svg>
 }
 
@@ -46,9 +35,6 @@ fn layout_for_window() -> Layout {
 
 view Paper(layout: Layout) {
   <g aria-hidden="true">
-    <marker id="arrowhead" orient="auto" markerUnits="userSpaceOnUse">
-      <path d="M0 0L-7-3.2V3.2Z"/>
-    </marker>
     for script in Script.all {
       <path class="lane {script.name}" d={layout.lane_path(script)}/>
       <text class="title {script.name}" transform={layout.title_transform(script)}>
@@ -109,4 +95,25 @@ view Token(thread: Thread, layout: Layout) {
       <text class="mark" y="-22">{standing.mark}</text>
     }
   </g>
+}
+
+view Lines(all_threads: [Thread], layout: Layout) {
+  live newest: List<Link> = session.current.judged_round().map(round => links_in([round])) else []
+
+  <marker id="arrowhead" orient="auto" markerUnits="userSpaceOnUse">
+    <path d="M0 0L-7-3.2V3.2Z"/>
+  </marker>
+  <marker id="pin" markerUnits="userSpaceOnUse"><circle r="2"/></marker>
+  for link in Set.of(session.notes.links) key link {
+    if is_evident(link, all_threads) and not @newest.has(link) { continue }
+    // A tie is a link each way, and one line does for both.
+    if link.is_tie() and link.upper > link.lower { continue }
+    <path
+      class="line"
+      class.faded={study.subject is some(sign) and sign != link.upper and sign != link.lower}
+      class.tie={link.is_tie()}
+      class.newest={@newest.has(link)}
+      d={layout.link_path(link, all_threads)}
+    />
+  }
 }

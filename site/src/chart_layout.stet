@@ -30,7 +30,7 @@ pub fn threads(possible: [List<Value>]) -> List<Thread> {
 
 // Whether the two threads show this link by themselves, so that its line can be rubbed out.
 pub fn is_evident(link: Link, all_threads: [Thread]) -> Bool {
-  all_threads[link.upper].low > all_threads[link.lower].high
+  all_threads[link.upper].low >= all_threads[link.lower].high + link.margin
 }
 
 fn lane_start(script: Script) -> F64 { margin + F64(Int(script)) * (lane_width + lane_gap) }
@@ -88,7 +88,7 @@ pub fn Layout.link_path(self, link: Link, all_threads: [Thread]) -> Text {
   (upper, lower) = (all_threads[link.upper], all_threads[link.lower])
   (edge, direction) = (token_reach / @step, if link.is_tie() { 1.0 } else { -1.0 })
   (start, end) = (upper.middle() + direction * edge, lower.middle() + edge)
-  pull = max((start - end) / 2.0, 0.9)
+  pull = if link.is_tie() { 0.3 } else { max((start - end) / 2.0, 0.7) }
   "M{@at(upper.across, start)} C{@at(upper.across, start + direction * pull)} "
     + "{@at(lower.across, end + pull)}, {@at(lower.across, end)}"
 }
