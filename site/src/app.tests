@@ -1,4 +1,4 @@
-import test_tabs { css, open_tab }
+import test_tabs { css, open_tab, role }
 import ./sample_match { open_at }
 
 with test_tabs
@@ -105,4 +105,11 @@ test "the notebook lists the completed rounds, with the newest first" {
       "1 · 2, Tree, Eye (highest), Crown (highest)",
       "1 · 1, Rake, Bolt (highest), Moon (highest)",
     ]
+}
+
+test "the rivals take a deal well or badly, by their wagers" {
+  tab = open_at(1, :scored)
+  expect tab.is_visible(role(:img, "Okoro, looking vexed"))
+  expect tab.is_visible(role(:img, "Vance, looking pleased"))
+  expect tab.texts(css(".remark")) == ["A most instructive failure.", "I shall publish at once!"]
 }

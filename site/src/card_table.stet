@@ -1,5 +1,6 @@
 // The table: each scholar's standing and card, then the prompt, and then the player's hand.
 import ./cards { Card, CardBack }
+import ./company { Company }
 import ./deals { deal_count, rounds_in }
 import ./hand { Hand }
 import ./prompt { Prompt }
@@ -12,6 +13,7 @@ const left_to_right: List<Seat> = [:okoro, :you, :vance]
 pub view CardTable() {
   <section class="card-table" aria-label="The table">
     <Progress/>
+    <Company/>
     <div class="cloth">
       <div class="places">
         for seat in left_to_right {
