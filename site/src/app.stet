@@ -1,6 +1,8 @@
 // Tricks in Three Scripts: a trick-taking game with a deck that nobody can read.
-import ./cards { StylusMarks }
+import widgets/dialog
 import ./card_table { CardTable }
+import ./cards { StylusMarks }
+import ./help { HowToPlay }
 import ./notebook_page { NotebookPage }
 import ./results { Results }
 import ./session
@@ -9,7 +11,7 @@ import ./stele { Stele }
 view Page() {
   <div class="page dark">
     <StylusMarks/>
-    <header class="masthead"><h1>"Tricks in Three Scripts"</h1></header>
+    <Masthead/>
     <main class="tent">
       if session.current.inscription() is some(secret) {
         <Stele secret={secret}/>
@@ -21,5 +23,39 @@ view Page() {
         <NotebookPage/>
       </div>
     </main>
+    <dialog.ConfirmDialog/>
   </div>
+}
+
+view Masthead() {
+  var shows_help = false
+
+  <header class="masthead">
+    <h1>"Tricks in Three Scripts"</h1>
+    <div>
+      <button class="ghost" on.click={@shows_help = true}>"How to play"</button>
+      <button class="ghost" on.click={ask_to_start_over()}>"New match"</button>
+    </div>
+  </header>
+  if @shows_help { <HowToPlay on.close={@shows_help = false}/> }
+}
+
+action ask_to_start_over() {
+  skip if running
+
+  is_under_way = not session.current.rounds.is_empty() and session.current.phase != :revealed
+  if is_under_way {
+    detail = "The signs will get new values, and your notebook will start afresh."
+    if not await dialog.confirm(
+      "Abandon this match?",
+      detail: detail,
+      accept: "Abandon it",
+      decline: "Keep playing",
+      is_destructive: true,
+    ) {
+      return
+    }
+  }
+
+  session.start_over()
 }

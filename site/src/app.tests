@@ -113,3 +113,27 @@ test "the rivals take a deal well or badly, by their wagers" {
   expect tab.is_visible(role(:img, "Vance, looking pleased"))
   expect tab.texts(css(".remark")) == ["A most instructive failure.", "I shall publish at once!"]
 }
+
+test "the odds beside the wager are those against two other cards of the deck" {
+  // A 5 is no lower than 14 of the other 26 cards, and 14/26 of 13/25 is 28%.
+  tab = open_at(1, :wagering)
+  expect tab.texts(css(".odds span")).join(" ") == "<1% 3% 9% 17% 28% 42% 58% 78% 100%"
+}
+
+test "the rules open and close without disturbing the match" {
+  tab = open_at(2, :judged)
+  tab.click("How to play")
+  expect tab.is_visible("Your rivals never peek.")
+  tab.press("escape")
+  expect not tab.is_visible("Your rivals never peek.") and tab.is_visible("Next round")
+}
+
+test "a match that's under way is abandoned only after a yes" {
+  tab = open_at(2, :wagering)
+  tab.click("New match")
+  tab.click("Keep playing")
+  expect tab.is_visible("Deal 2 of 4")
+  tab.click("New match")
+  tab.click("Abandon it")
+  expect tab.is_visible("Deal 1 of 4") and tab.is_visible("3 of 27 signs deciphered")
+}

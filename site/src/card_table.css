@@ -23,7 +23,7 @@
   box-shadow: inset 0 0 2.5rem #000a, 0 0 0 1px #8a6236, 0 1rem 2rem #0008;
 }
 
-.places { display: grid; grid-template-columns: repeat(3, minmax(0, 1fr)); gap: 1.5cqw; }
+.places { display: grid; grid-template-columns: repeat(3, minmax(0, 1fr)); gap: 0.7rem 1.5cqw; }
 .place { display: grid; justify-items: center; gap: 0.7rem; }
 p { margin: 0; }
 
@@ -57,6 +57,7 @@ p { margin: 0; }
   height: calc(var(--card-width) * 1.48);
 }
 
+.advice { grid-column: 1 / -1; }
 .vacant { width: var(--card-width); height: 100%; border: 2px dashed #f1e4c82b; border-radius: 0.8rem; }
 .face-down { animation: appear 0.3s; }
 

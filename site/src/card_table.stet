@@ -3,6 +3,7 @@ import ./cards { Card, CardBack }
 import ./company { Company }
 import ./deals { deal_count, rounds_in }
 import ./hand { Hand }
+import ./help { Odds, Primer }
 import ./prompt { Prompt }
 import ./seats { Seat }
 import ./session
@@ -15,18 +16,26 @@ pub view CardTable() {
     <Progress/>
     <Company/>
     <div class="cloth">
-      <div class="places">
-        for seat in left_to_right {
-          <div class="place {seat.name}" role="group" aria-label={seat.title}>
-            <Standing seat={seat}/>
-            <div class="spot"><Spot seat={seat}/></div>
-          </div>
-        }
-      </div>
+      <Places/>
       <Prompt/>
       <Hand/>
     </div>
   </section>
+}
+
+view Places() {
+  live phase = session.current.phase
+
+  <div class="places">
+    for seat in left_to_right {
+      <div class="place {seat.name}" role="group" aria-label={seat.title}>
+        <Standing seat={seat}/>
+        if @phase is :playing | :judged | :scored { <div class="spot"><Spot seat={seat}/></div> }
+      </div>
+    }
+    if @phase == :translating { <div class="spot advice"><Primer/></div> }
+    if @phase == :wagering { <div class="spot advice"><Odds/></div> }
+  </div>
 }
 
 view Progress() {

@@ -56,7 +56,7 @@ fn plausibility(sign: Sign, value: Value, notebook: Notebook, possible: [List<Va
 }
 
 // The chance that neither of two cards from the rest of the deck is worth more than this.
-fn chance_at(value: Value) -> F64 {
+pub fn chance_at(value: Value) -> F64 {
   (no_higher, others) = (3 * value - 1, deck_size - 1)
   F64(no_higher * (no_higher - 1)) / F64(others * (others - 1))
 }
