@@ -14,14 +14,12 @@ pub view Prompt() {
     <div role="status"><Message/></div>
     match @game.phase {
       :wagering => <Wagers most={rounds_in(@game.deal)}/>
-      :judged => <Onward
-        label={if @game.rounds_left() == 0 { "Score the deal" } else { "Next round" }}
-        on.press={session.gather()}
-      />
-      :scored => <Onward
-        label={if @game.deal == deal_count { "Reveal the inscription" } else { "Next deal" }}
-        on.press={session.close_deal()}
-      />
+      :judged => <button class="primary" autofocus on.click={session.gather()}>
+        if @game.rounds_left() == 0 { "Score the deal" } else { "Next round" }
+      </button>
+      :scored => <button class="primary" autofocus on.click={session.close_deal()}>
+        if @game.deal == deal_count { "Reveal the inscription" } else { "Next deal" }
+      </button>
       else => {}
     }
   </div>
@@ -75,11 +73,4 @@ view Wagers(most: Size) {
       <button aria-label="Wager {wins}" on.click={session.wager(wins)}>"{wins}"</button>
     }
   </div>
-}
-
-// One of these can take another's place, so the second half of a double click is ignored.
-view Onward(label: Str, on.press) {
-  <button class="primary" autofocus on.click={if event.click_count < 2 { on.press() }}>
-    {label}
-  </button>
 }

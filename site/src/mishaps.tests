@@ -1,0 +1,85 @@
+// Whole matches, and the clumsy things that people do in them.
+import json
+import test_tabs { css, open_tab, wait }
+import ./game { Phase }
+import ./sample_match { open_at }
+import ./samples { game_at }
+
+with test_tabs
+
+test "a fresh match can be played to its end" {
+  set_time_limit(120s)
+  tab = open_tab("/")
+  for rounds in 4..=7 {
+    tab.click(css(".hand button", showing: tab.texts(css(".hand .ready .nickname"))[0]))
+    tab.click("Wager {rounds}")
+    for round in 1..=rounds {
+      tab.click(css(".hand button:last-child"))
+      tab.click(if round == rounds { "Score the deal" } else { "Next round" })
+    }
+
+    expect tab.count(css(".hand button")) == 2
+    tab.click(if rounds == 7 { "Reveal the inscription" } else { "Next deal" })
+  }
+
+  expect Set.of(tab.texts(css(".carving text"))).size == 27
+}
+
+test "a deal can be played with Tab and Enter alone" {
+  tab = open_at(1, :translating)
+  tab.focus("Translate Rake, worth 1–8")
+  for key in ["enter", "tab", "tab", "enter", "tab", "enter", "enter", "tab", "enter"] {
+    tab.press(key)
+  }
+
+  expect tab.texts(css(".you .stake")) == ["Won 0, wagered 1"]
+  expect tab.texts(css(".you .nickname")) == ["Tree"]
+}
+
+test "a double click doesn't skip the deal's scores" {
+  tab = open_at(1, :judged)
+  for _ in 0..3 {
+    tab.click("Next round")
+    tab.double_click(css(".hand button:first-child"))
+  }
+
+  tab.double_click("Score the deal")
+  expect tab.is_visible("Deal 1 is over.")
+}
+
+test "a tab that has fallen behind can't play into a round that's over" {
+  tab = open_at(1, :playing)
+  tab.store(:local, "match", json.encode(game_at(1, 1, :judged)), is_heard: false)
+  tab.click("Play Dart, worth 5")
+  expect tab.texts(css(".hand .nickname")) == ["Tree", "Wave", "Reed", "Jar", "Dart"]
+}
+
+test "a damaged save gives a new match" {
+  tab = open_at(2, :playing)
+  tab.store(:local, "match", `{"deal":2}`)
+  tab.reload()
+  expect tab.is_visible("Deal 1 of 4")
+}
+
+test "the match goes on when the browser won't save it" {
+  tab = open_at(1, :wagering)
+  tab.set_storage_full(true)
+  tab.click("Wager 1")
+  tab.click("Play Dart, worth 5")
+  expect tab.texts(css(".you .nickname")) == ["Dart"]
+}
+
+test "nothing sticks out of a small phone" {
+  set_time_limit(120s)
+  tab = open_at(4, each(Phase.wagering, Phase.judged, Phase.revealed))
+  tab.resize(340, 700)
+  wait(1s)
+  expect not tab.overflows_horizontally(css("html"))
+  tab.click("Rounds")
+  expect not tab.overflows_horizontally(css("html"))
+}
+
+test "random clicks break nothing" {
+  set_time_limit(120s)
+  open_at(each(1, 4), :playing).run_random_steps(80)
+}
