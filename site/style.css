@@ -17,6 +17,9 @@
   --red-ink: #b3261e;
 }
 
+/* On a large screen, everything grows to fill it. */
+html { background: var(--night); font-size: clamp(100%, min(1.05vw, 2.1vh), 160%); }
+
 body {
   min-height: 100dvh;
   background: radial-gradient(ellipse 70% 60% at 24% 24%, #46311c, transparent), var(--night);
@@ -37,6 +40,8 @@ body {
 
 button.primary { background: var(--gold); color: var(--ink); font-size: 1rem; font-weight: 700; }
 button.primary:hover { background: #ffd985; }
+
+dialog::backdrop { background: #0a0705b3; }
 
 .masthead {
   display: flex;

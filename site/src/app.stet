@@ -1,4 +1,5 @@
 // Tricks in Three Scripts: a trick-taking game with a deck that nobody can read.
+import icons { Icon }
 import widgets/dialog
 import ./card_table { CardTable }
 import ./cards { StylusMarks }
@@ -33,8 +34,12 @@ view Masthead() {
   <header class="masthead">
     <h1>"Tricks in Three Scripts"</h1>
     <div>
-      <button class="ghost" on.click={@shows_help = true}>"How to play"</button>
-      <button class="ghost" on.click={ask_to_start_over()}>"New match"</button>
+      <button class="ghost" aria-label="How to play" on.click={@shows_help = true}>
+        <Icon name={icons.book_open}/><span class="wide-only">"How to play"</span>
+      </button>
+      <button class="ghost" aria-label="New match" on.click={ask_to_start_over()}>
+        <Icon name={icons.rotate_ccw}/><span class="wide-only">"New match"</span>
+      </button>
     </div>
   </header>
   if @shows_help { <HowToPlay on.close={@shows_help = false}/> }

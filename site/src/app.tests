@@ -96,7 +96,7 @@ test "the notebook lists the completed rounds, with the newest first" {
 
   tab = open_at(2, :judged)
   tab.click("Rounds")
-  expect tab.texts(css(".round-log thead th")) == ["Deal · Round", "You", "Okoro", "Vance"]
+  expect tab.texts(css(".round-log thead th")) == ["Round", "You", "Okoro", "Vance"]
   expect tab.texts(css(".round-log tbody :is(th, td)")).chunks(4).list().map(row => row.join(", "))
     == [
       "2 · 1, Tent, Bow (highest), Cross",

@@ -28,8 +28,9 @@
 p { margin: 0; }
 
 .standing {
+  align-content: center;
   width: min(100%, 9.5rem);
-  min-height: 3.6rem;
+  min-height: 3.7rem;
   margin-top: -0.7rem;
   padding: 0.3rem 0.2rem;
   border: 1px solid #8a6236;
@@ -63,7 +64,7 @@ p { margin: 0; }
 
 .played {
   position: relative;
-  border-radius: 0.8rem;
+  border-radius: calc(var(--card-width) * 0.14);
   animation: turn-over 0.45s ease-out;
 }
 

@@ -20,7 +20,7 @@ marker { overflow: visible; fill: var(--pigment); }
   align-items: center;
   justify-content: space-between;
   width: var(--card-width);
-  height: calc(var(--card-width) * 1.48);
+  min-height: calc(var(--card-width) * 1.48);
   padding: 0.5em 0.35em 0.35em;
   border-radius: 0.8em 0.65em 0.85em 0.6em;
   background:
@@ -50,7 +50,7 @@ marker { overflow: visible; fill: var(--pigment); }
 }
 
 .label.known { background: var(--pigment); color: #fff; }
-.worth { font-size: 1.25em; font-weight: 700; animation: write 0.5s; }
+.worth { font-size: max(0.9rem, 1.25em); font-weight: 700; animation: write 0.5s; }
 .gauge { display: flex; gap: 1px; }
 .gauge i { flex: 1; height: 0.25em; background: currentColor; opacity: 0.18; }
 .gauge .possible { opacity: 1; }

@@ -89,10 +89,10 @@ view Token(thread: Thread, layout: Layout) {
     on.keydown.enter={study.toggle_pin(@sign)}
     on.keydown.space.prevent={study.toggle_pin(@sign)}
   >
-    <rect x="-12" y="-14" width="24" height="28" rx="5"/>
+    <rect x="-12" y="-12.5" width="24" height="25" rx="5"/>
     <g transform="scale(0.8)"><Strokes sign={@sign}/></g>
     if not @is_subject and @standing is some(standing) {
-      <text class="mark" y="-22">{standing.mark}</text>
+      <text class="mark" transform={layout.mark_transform}>{standing.mark}</text>
     }
   </g>
 }

@@ -5,7 +5,7 @@ import ./cipher { Script, Sign, Value, deck, script_of, script_size }
 
 const margin = 22.0
 const thread_gap = 26.0
-const token_reach = 14.0
+const token_reach = 13.0
 const lane_gap = 6.0
 const lane_width = thread_gap * F64(script_size)
 
@@ -36,9 +36,10 @@ pub fn is_evident(link: Link, all_threads: [Thread]) -> Bool {
 fn lane_start(script: Script) -> F64 { margin + F64(Int(script)) * (lane_width + lane_gap) }
 
 // Values rise up the page, except on a phone, where they run from left to right.
-pub table Layout | step: F64 {
-  upright        | 46.0
-  sideways       | 35.0
+// A sign's mark goes along its own thread, where no other sign can be.
+pub table Layout | step: F64 | mark_transform: Str {
+  upright        | 46.0      | "translate(0 -22)"
+  sideways       | 35.0      | "translate(-22 0)"
 }
 
 pub fn Layout.point(self, across: F64, value: F64) -> Point {

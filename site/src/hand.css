@@ -12,10 +12,12 @@ button {
   padding: 0;
   background: none;
   cursor: default;
-  transition: translate 0.15s;
   animation: deal 0.4s;
 }
-.ready:is(:hover, :focus-visible) { translate: 0 -0.4rem; }
+
+/* The card rises and its button doesn't, or that would slip out from under the pointer. */
+button :global(.tablet) { transition: translate 0.15s; }
+.ready:is(:hover, :focus-visible) :global(.tablet) { translate: 0 -0.4rem; }
 
 .ready { cursor: pointer; }
 .spent { opacity: 0.6; }
@@ -34,9 +36,13 @@ button {
 .wins, .holds { color: var(--gold); font-weight: 700; }
 .loses { color: #9fd0ee; font-weight: 700; }
 
-/* On a phone, the hand takes two rows. */
+/* On a phone, a large hand takes two even rows. */
 @container (max-width: 25rem) {
-  .hand { --card-width: min(4.3rem, 200cqw / (var(--dealt) + 1) - 0.3rem); }
+  .hand {
+    --card-width: calc(100cqw / 6 - 0.3rem);
+    max-width: calc(100cqw / 6 * var(--row-size));
+    margin-inline: auto;
+  }
 }
 
 @keyframes deal { from { opacity: 0; translate: 0 -2rem; } }

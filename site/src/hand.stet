@@ -8,15 +8,21 @@ import ./signs { nickname }
 import ./study
 import ./wording { values_in_full }
 
+const most_in_a_phone_row = 6
+
 pub view Hand() {
+  live held = session.current.your_hand()
+  live row_size = if @held.size > most_in_a_phone_row { @held.size.ceil_div(2) } else { @held.size }
+
   <div
     class="hand"
     style.--dealt={rounds_in(session.current.deal) + spare_cards}
+    style.--row-size={@row_size}
     role="group"
     aria-label="Your hand"
     key={session.current.deal}
   >
-    for sign in session.current.your_hand() { <HandCard sign={sign}/> }
+    for sign in @held { <HandCard sign={sign}/> }
   </div>
 }
 

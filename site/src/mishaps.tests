@@ -79,6 +79,16 @@ test "nothing sticks out of a small phone" {
   expect not tab.overflows_horizontally(css("html"))
 }
 
+test "in a narrow window, an entry shows on screen without flickering under the pointer" {
+  tab = open_at(3, :judged)
+  tab.resize(375, 740)
+  tab.click("Tent is worth 2")
+  tab.click("Wave is worth 9")
+  box = tab.bounding_box(css(".entry"))
+  expect tab.has_text(css(".entry"), "Wave is worth 9, by deduction.")
+  expect 0.0 <= box.y and box.y + box.height <= 740.0
+}
+
 test "random clicks break nothing" {
   set_time_limit(120s)
   open_at(each(1, 4), :playing).run_random_steps(80)

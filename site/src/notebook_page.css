@@ -2,7 +2,7 @@
   position: relative;
   padding: 0.8rem 1rem 0.8rem 1.3rem;
   border-radius: 0.3rem 0.8rem 0.8rem 0.3rem;
-  background: linear-gradient(90deg, #5a3a1540, transparent 1.4rem), var(--paper);
+  background: linear-gradient(90deg, #5a3a1540, transparent 0.8rem), var(--paper);
   box-shadow: -0.4rem 0 0 #6b2f1d, 2px 2px 0 #d8caa9, 4px 4px 0 #b5a582, 0 1rem 2rem #0009;
   color: var(--ink);
 }
@@ -12,7 +12,14 @@ h2 { margin: 0; font-size: 1.35rem; font-style: italic; font-weight: 600; }
 .deciphered { margin: 0 auto 0 0; color: var(--pencil); font-size: 0.92rem; }
 
 .leaf { margin: 0; padding: 0; }
-.footnotes { min-height: 7.3rem; }
+
+/* An entry mustn't take the pointer from its sign, by covering it or by shortening the page. So it
+   lets the pointer through, and the legend keeps its place unseen. */
+.footnotes { display: grid; min-height: 7.3rem; }
+.footnotes > * { grid-area: 1 / 1; }
+.has-entry { pointer-events: none; }
+.has-entry .key { visibility: hidden; }
+
 .hint { margin: 0.5rem 0 0; font-size: 0.88rem; font-style: italic; text-align: center; }
 
 .legend {
@@ -33,4 +40,8 @@ h2 { margin: 0; font-size: 1.35rem; font-style: italic; font-weight: 600; }
 
 @media (max-width: 599px) {
   .notebook { margin-inline: 0.4rem 0.2rem; padding-inline: 0.7rem 0.5rem; }
+
+  /* The chart is taller than a phone, so an entry stays in view at its foot. */
+  .has-entry { position: sticky; bottom: 0; }
+  .slip { align-self: end; padding: 0.4rem; border: 1px solid var(--pencil); background: var(--paper); }
 }

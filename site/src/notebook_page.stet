@@ -33,8 +33,9 @@ pub view NotebookPage() {
       match @open_leaf {
         :order => {
           <Chart/>
-          <div class="footnotes">
-            if study.subject is some(sign) { <Entry sign={sign}/> } else { <Legend/> }
+          <div class="footnotes" class.has-entry={study.subject is not none}>
+            <div class="key"><Legend/></div>
+            if study.subject is some(sign) { <div class="slip"><Entry sign={sign}/></div> }
           </div>
         }
         :rounds => <RoundLog/>

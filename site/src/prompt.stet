@@ -34,7 +34,7 @@ view Message() {
       if @game.deal == 1 {
         <p>
           "Each script numbers its cards from 1 to 9, but nobody can read them. "
-          "A card's label shows all that you know of its worth so far."
+          "A card's label shows what you know of its worth so far."
         </p>
       } else {
         <p>"A new hand, but every sign keeps its value. Only you will see the translation."</p>

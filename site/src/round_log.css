@@ -5,5 +5,6 @@
 .highest { border-color: var(--red-ink); border-radius: 1.2rem 0.9rem 1.3rem 0.8rem; }
 
 @media (max-width: 599px) {
-  .logged { padding-inline: 0.25em; font-size: 0.78rem; }
+  .logged { min-width: 4.2rem; text-align: center; font-size: 0.78rem; }
+  .logged :global(.glyph) { display: block; margin-inline: auto; }
 }

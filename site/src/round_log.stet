@@ -13,7 +13,7 @@ pub view RoundLog() {
   live rounds = session.current.rounds
   live rows =
     List.filled_by(@rounds.size, index => Row { index, round: round_label(index) }).reversed()
-  live columns = [data_table.column("round", "Deal · Round", sortable: false)] + Seat.all.map(
+  live columns = [data_table.column("round", "Round", sortable: false)] + Seat.all.map(
     seat => data_table.column(seat.name, seat.title, sortable: false, has_data: false)
   )
   live log = data_table.table(@rows, row => row.round, @columns)

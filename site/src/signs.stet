@@ -8,7 +8,7 @@ table look(sign: Sign) -> (Str, Str) {
   2  => ("Tent", "M4 20L12 3 M20 20L12 3")
   3  => ("Flag", "M6 21V3L20 8L6 13")
   4  => ("Rake", "M3 8H19 M3 18H19 M19 3V23")
-  5  => ("Mill", "M3 4H13 M20 3V13 M21 20H11 M4 21V11")
+  5  => ("Mill", "M5 4L18 16 M19 4L6 16 M3 21H22")
   6  => ("Bolt", "M17 4L6 13H18L7 22")
   7  => ("Bow", "M10 4L21 12L9 21 M3 12H14")
   8  => ("Tree", "M12 21V2 M4 6L12 14 M20 6L12 14")
