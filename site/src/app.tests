@@ -137,3 +137,20 @@ test "a match that's under way is abandoned only after a yes" {
   tab.click("Abandon it")
   expect tab.is_visible("Deal 1 of 4") and tab.is_visible("3 of 27 signs deciphered")
 }
+
+test "a win beyond a wager is marked, and regretted" {
+  tab = open_at(1, :judged)
+  expect tab.texts(css(".okoro .remark")) == ["Just as my notes predicted."]
+  tab.click("Next round")
+  tab.click(css(".hand button", showing: "Tree"))
+  expect tab.texts(css(".okoro .stake")) == ["Won 2, wagered 1"]
+  expect tab.count(css(".okoro .beads .extra")) == 1
+  expect tab.texts(css(".okoro .remark")) == ["Oh dear. I didn't want that one."]
+}
+
+test "when Vance leads, only his card is shown" {
+  tab = open_at(3, :playing)
+  expect tab.is_visible("Okoro's card stays face down until you do.")
+  expect tab.count(css(".okoro .face-down")) == 1
+  expect tab.texts(css(".spot .nickname")) == ["Cross"]
+}

@@ -84,3 +84,10 @@ test "pointing at a card looks it up, until it's played" {
   tab.click("Play Dart, worth 5")
   expect tab.count(css(".entry")) == 0
 }
+
+test "each script's threads are in rising order" {
+  tab = open_at(1, :judged)
+  names = ["Rake", "Gate", "Bolt", "Bow", "Eye", "Moon", "Reed", "Kite"]
+  xs = names.map(name => position(tab, name).cut(' ').0.to_int() else panic("that isn't an x"))
+  expect xs == xs.sorted()
+}

@@ -74,3 +74,15 @@ test "a saved match reads back, unless it has been changed to break a rule" {
   )
   expect json.try_decode<Game>(saved.replace(honest, forged)) is none
 }
+
+test "after a tie, the lead goes to the winner who played first" {
+  // Okoro and Vance tie in this round.
+  leader = each(Seat.okoro, Seat.vance)
+  var game = Game { ..game_at(1, 1, :judged), leader }
+  game.gather()
+  expect game.leader == leader
+}
+
+test "scholars with equal scores share first place" {
+  expect game_at(1, 1, :scored).front_runners() == [:you, :vance]
+}
