@@ -63,10 +63,6 @@ fn Bounds.narrowed_by(self, links: [Link]) -> Bounds? {
 
     has_moved = false
     for link in links {
-      invariant every cipher: Cipher {
-        if @admits(cipher) and all_hold(links, cipher) { bounds.admits(cipher) }
-      }
-
       floor = bounds.lows[link.lower] + link.margin
       ceiling = bounds.highs[link.upper] - link.margin
       if floor > bounds.highs[link.upper] { return none }

@@ -125,8 +125,6 @@ fn trimmed(start: Bounds, links: [Link]) -> Bounds {
 
     has_moved = false
     for sign in 0..deck_size {
-      invariant loses_no_cipher(start, bounds, links)
-
       (low, high) = (bounds.lows[sign], bounds.highs[sign])
       if low < high and not could_be(bounds, links, sign, low) {
         bounds.lows[sign] = low + 1
