@@ -2,8 +2,11 @@
 // A move that's out of turn changes nothing, so a click that comes twice does no harm.
 import json { Json }
 import random { Rng }
-import ./cipher { Cipher, Script, Sign, script_size }
-import ./deals { Deal, deal_count, deal_hands, rounds_before, rounds_in }
+import ./cipher { Cipher, Script, Sign, deck_size, script_size }
+import ./deals {
+  Deal, after_playing, deal_count, deal_hands, rounds_before, rounds_in, spare_cards, times_among,
+  times_held,
+}
 import ./evidence { Clue, Evidence, Round, judge }
 import ./rival { Outlook }
 import ./scoring { points }
@@ -32,6 +35,22 @@ pub type Game {
   claim @wagers.size == if @phase is :translating | :wagering { @deal - 1 } else { @deal }
   claim can_have_played(@phase, @rounds.size - rounds_before(@deal), rounds_in(@deal))
   claim if @phase == :revealed { @deal == deal_count }
+  // A scholar has a clue for each script and each deal, which always leaves a card to translate.
+  claim every seat in Seat.all {
+    @clues.at(seat).size == Script.all.size + if @phase == :translating { @deal - 1 } else { @deal }
+  }
+  // A hand has a card for each round that's left, and the spare ones.
+  claim every seat in Seat.all {
+    @hands.at(seat).size + @rounds.size == rounds_before(@deal) + rounds_in(@deal) + spare_cards
+  }
+  // The deck has one of each card. So none is held twice, or held once it's been played.
+  claim every sign in 0..deck_size {
+    times_held(@hands, sign) + times_played(@rounds[rounds_before(@deal)..], sign) <= 1
+  }
+  // Nobody wagers on more rounds than a deal has.
+  claim every index, placed in @wagers {
+    every seat in Seat.all { placed.at(seat) <= rounds_in(index + 1) }
+  }
 
 pub Game is Json
 
@@ -42,6 +61,10 @@ fn can_have_played(phase: Phase, played: Int, in_deal: Int) -> Bool {
     :judged => 0 < played <= in_deal
     :scored | :revealed => played == in_deal
   }
+}
+
+fn times_played(rounds: [Round], sign: Sign) -> Int {
+  rounds.sum(round => times_among(round.cards, sign))
 }
 
 pub fn Game.new(seed: u32) -> Game {
@@ -113,7 +136,7 @@ pub fn Game.play(edit self, yours: Sign) {
 
   if not @can_play(yours) { return }
   cards = by_seat(seat => @next_card(seat, yours))
-  @hands = by_seat(seat => @hands.at(seat).filter(sign => sign != cards.at(seat)))
+  @hands = after_playing(@hands, cards)
   @rounds.push(judge(@cipher, cards))
   @phase = :judged
 }

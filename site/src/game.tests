@@ -1,7 +1,7 @@
 import json
 import ./cipher { deck }
 import ./notebook { Notebook }
-import ./samples { game_at }
+import ./samples { game_at, step }
 
 test "a match is 22 rounds, in which each scholar plays different cards from their own hand" {
   seed = u32(each(0..4))
@@ -73,6 +73,33 @@ test "a saved match reads back, unless it has been changed to break a rule" {
     (`"judged"`, `"revealed"`),
   )
   expect json.try_decode<Game>(saved.replace(honest, forged)) is none
+}
+
+test "a saved match is refused if its hands, wagers or clues couldn't have come about" {
+  // The player has played Rake, which is sign 4, and Okoro has played Bolt, which is 6.
+  saved = json.encode(game_at(1, 1, :judged))
+  (honest, forged) = each(
+    (`"okoro":[5,9,10,14,24]`, `"okoro":[]`),
+    (`"you":[8,13,15,17,26]`, `"you":[5,9,10,14,24]`),
+    (`"you":[8,`, `"you":[`),
+    (`"you":[8,`, `"you":[1,8,`),
+    (`"you":[8,`, `"you":[13,`),
+    (`"you":[8,`, `"you":[4,`),
+    (`"you":[8,`, `"you":[6,`),
+    (`"wagers":[{"you":2`, `"wagers":[{"you":99`),
+    (`"vance":2}]`, `"vance":5}]`),
+    (`"okoro":[{"sign":0,"value":7},`, `"okoro":[`),
+    (`"okoro":[{`, `"okoro":[{"sign":1,"value":4},{`),
+  )
+  expect json.try_decode<Game>(saved.replace(honest, forged)) is none
+}
+
+test "a match that's saved after any move reads back" {
+  var game = Game(u32(each(2, 3)))
+  while game.phase != :revealed {
+    step(edit game)
+    expect json.try_decode<Game>(json.encode(game)) == game
+  }
 }
 
 test "after a tie, the lead goes to the winner who played first" {

@@ -1,6 +1,6 @@
 // Whole matches, and the clumsy things that people do in them.
 import json
-import test_tabs { css, open_tab, wait }
+import test_tabs { css, open_blank_tab, open_tab, wait }
 import ./game { Phase }
 import ./sample_match { open_at }
 import ./samples { game_at }
@@ -59,6 +59,14 @@ test "a damaged save gives a new match" {
   tab.store(:local, "match", `{"deal":2}`)
   tab.reload()
   expect tab.is_visible("Deal 1 of 4")
+}
+
+test "a save in which Okoro has no card to lead gives a new match" {
+  saved = json.encode(game_at(1, 1, :playing))
+  tab = open_blank_tab()
+  tab.store(:local, "match", saved.replace(`"okoro":[5,6,9,10,14,24]`, `"okoro":[]`))
+  tab.visit("/")
+  expect tab.is_visible("Choose one of your cards to translate.")
 }
 
 test "the match goes on when the browser won't save it" {
