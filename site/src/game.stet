@@ -51,6 +51,13 @@ pub type Game {
   claim every index, placed in @wagers {
     every seat in Seat.all { placed.at(seat) <= rounds_in(index + 1) }
   }
+  // No move, even one that's added later, changes the cipher or rewrites what has happened.
+  claim every method {
+    @cipher == old @cipher
+      and @rounds.starts_with(old @rounds)
+      and @wagers.starts_with(old @wagers)
+      and every seat: Seat { @clues.at(seat).starts_with(old @clues.at(seat)) }
+  }
 
 pub Game is Json
 
@@ -96,7 +103,6 @@ fn first_clues(secret: Cipher, edit rng: Rng) -> List<Clue> {
 
 // Each scholar privately learns the value of one card in their hand.
 pub fn Game.translate(edit self, yours: Sign) {
-  claim @cipher == old @cipher
   claim if old @can_translate(yours) {
     every seat: Seat {
       @clues.at(seat) == (old @clues.at(seat)) + [(old self).next_clue(seat, yours)]
@@ -105,19 +111,35 @@ pub fn Game.translate(edit self, yours: Sign) {
     identical(self, old self)
   }
 
+  // Nobody is told about a card that they don't hold, or about one that they've been told of.
+  claim if old @can_translate(yours) {
+    every seat: Seat {
+      @clues.at(seat).last() is some(newest)
+        and @hands.at(seat).has(newest.sign)
+        and every clue in old @clues.at(seat) { clue.sign != newest.sign }
+    }
+  }
+
+  claim if old @can_translate(yours) {
+    identical(self, Game { ..old self, clues: @clues, phase: :wagering })
+  }
+
   if not @can_translate(yours) { return }
   @clues = by_seat(seat => @clues.at(seat) + [@next_clue(seat, yours)])
   @phase = :wagering
 }
 
 pub fn Game.wager(edit self, yours: Size) {
-  claim @cipher == old @cipher
   claim if old @can_wager(yours) {
     every seat: Seat {
       @wagers[@deal - 1].at(seat) == (old self).next_wager(seat, yours)
     }
   } else {
     identical(self, old self)
+  }
+
+  claim if old @can_wager(yours) {
+    identical(self, Game { ..old self, wagers: @wagers, phase: :playing })
   }
 
   if not @can_wager(yours) { return }
@@ -127,11 +149,23 @@ pub fn Game.wager(edit self, yours: Size) {
 }
 
 pub fn Game.play(edit self, yours: Sign) {
-  claim @cipher == old @cipher
   claim if old @can_play(yours) {
     @rounds == (old @rounds) + [judge(@cipher, by_seat(seat => (old self).next_card(seat, yours)))]
   } else {
     identical(self, old self)
+  }
+
+  // Each scholar plays a card from their own hand, and keeps the rest.
+  claim if old @can_play(yours) {
+    every seat: Seat {
+      card = @rounds[old @rounds.size].cards.at(seat)
+      (old @hands.at(seat)).has(card)
+        and @hands.at(seat) == (old @hands.at(seat)).filter(held => held != card)
+    }
+  }
+
+  claim if old @can_play(yours) {
+    identical(self, Game { ..old self, hands: @hands, rounds: @rounds, phase: :judged })
   }
 
   if not @can_play(yours) { return }
@@ -143,7 +177,12 @@ pub fn Game.play(edit self, yours: Sign) {
 
 // Clears the table after a round.
 pub fn Game.gather(edit self) {
-  claim @cipher == old @cipher
+  claim if old @phase == :judged {
+    phase: Phase = if old @rounds_left() == 0 { :scored } else { :playing }
+    identical(self, Game { ..old self, leader: @leader, phase })
+  } else {
+    identical(self, old self)
+  }
 
   round = @judged_round() else return
   is_last = @rounds_left() == 0
@@ -153,7 +192,14 @@ pub fn Game.gather(edit self) {
 
 // Goes on to the next deal, or after the last one, to the inscription.
 pub fn Game.close_deal(edit self) {
-  claim @cipher == old @cipher
+  claim if old @phase != :scored {
+    identical(self, old self)
+  } else if old @deal == deal_count {
+    identical(self, Game { ..old self, phase: :revealed })
+  } else {
+    @deal == (old @deal) + 1
+      and identical(self, Game { ..old self, deal: @deal, hands: @hands, phase: :translating })
+  }
 
   if @phase != :scored { return }
   if @deal == deal_count {

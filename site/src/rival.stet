@@ -10,6 +10,8 @@ pub data Outlook { hand: List<Sign>, evidence: Evidence, wins: Size, rounds_left
 
 // Looks up the card about which the least is known.
 pub fn choose_translation(outlook: Outlook) -> Sign {
+  claim outlook.hand.has(result) and not outlook.evidence.has_clue(result)
+
   notebook = Notebook(outlook.evidence)
   unread = outlook.hand.filter(sign => not outlook.evidence.has_clue(sign))
   unread.max_by(sign => notebook.possible_values(sign).size)
@@ -17,6 +19,8 @@ pub fn choose_translation(outlook: Outlook) -> Sign {
 }
 
 pub fn choose_wager(outlook: Outlook) -> Size {
+  claim result <= outlook.rounds_left
+
   chances = chances_of_winning(outlook)
   wagers = List.filled_by(outlook.rounds_left + 1, wager => Size(wager))
   wagers.max_by(wager => Planner(chances, wager).best_play(0, 0, outlook.rounds_left).points)
