@@ -155,6 +155,13 @@ pub fn Game.play(edit self, yours: Sign) {
     identical(self, old self)
   }
 
+  // A card that has been shown is the card that's played, whatever the player answers.
+  claim every seat: Seat {
+    if old @can_play(yours) and (old self).face_up(seat) is some(shown) {
+      @rounds[old @rounds.size].cards.at(seat) == shown
+    }
+  }
+
   // Each scholar plays a card from their own hand, and keeps the rest.
   claim if old @can_play(yours) {
     every seat: Seat {
@@ -286,6 +293,14 @@ pub fn Game.your_evidence(self) -> Evidence {
 
 // Both rivals choose before any card is shown. Those who come before the player then show theirs.
 pub fn Game.face_up(self, seat: Seat) -> Sign? {
+  spec is_ahead_of_you =
+    seat != :you and @leader != :you and (seat == @leader or seat == @leader.next)
+  claim match @phase {
+    :playing => (result is not none) == is_ahead_of_you
+    :judged => result == @rounds[@rounds.size - 1].cards.at(seat)
+    else => result is none
+  }
+
   if @judged_round() is some(round) { return round.cards.at(seat) }
   if @phase == :playing and seat.plays_before_you(@leader) { @rival_card(seat) } else { none }
 }

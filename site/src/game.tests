@@ -38,6 +38,22 @@ test "the cards that the rivals show are the ones they play, whatever the player
   expect shown == (some(game.rounds[0].cards.okoro), some(game.rounds[0].cards.vance))
 }
 
+test "in every round of a match, whoever leads, the cards that are shown stay on the table" {
+  var game = Game(u32(each(1, 2))), leaders = Set<Seat>()
+  while game.phase != :revealed {
+    was_playing = game.phase == :playing
+    shown = Seat.all.map(seat => game.face_up(seat))
+    step(edit game)
+    if not was_playing { continue }
+    leaders.add(game.leader)
+    for seat in Seat.all {
+      expect shown[Int(seat)] is none or shown[Int(seat)] == game.face_up(seat)
+    }
+  }
+
+  expect leaders.size == 3
+}
+
 test "only the cards that come before the player's are face up" {
   game = game_at(1, 1, :playing)
   shown = Seat.all.map(leader => {
