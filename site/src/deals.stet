@@ -19,6 +19,13 @@ pub table rounds_before(deal: Deal) -> Size {
   4 => 15
 }
 
+// Each deal starts at the round where the one before it stopped.
+pub proof fn deals_follow_on(deal: Deal) {
+  claim rounds_in(deal) == [4, 5, 6, 7][deal - 1]
+  claim rounds_before(deal)
+    == if deal == 1 { 0 } else { rounds_before(deal - 1) + rounds_in(deal - 1) }
+}
+
 // Names a round by its deal and its number there, given its index in the whole match.
 pub fn round_label(index: Int) -> Text {
   var deal: Deal = deal_count

@@ -38,6 +38,13 @@ pub fn judge(cipher: Cipher, cards: BySeat<Sign>) -> Round {
 
 // The winner leads the next round. Of two who share it, that's the one who played first.
 pub fn Round.next_leader(self, leader: Seat) -> Seat {
+  claim @is_highest.at(result)
+  claim if @is_highest.at(leader) {
+    result == leader
+  } else if @is_highest.at(leader.next) {
+    result == leader.next
+  }
+
   leader.order_of_play().first_where(seat => @is_highest.at(seat))
     else panic("a round has no winner")
 }

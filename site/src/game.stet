@@ -75,6 +75,8 @@ fn times_played(rounds: [Round], sign: Sign) -> Int {
 }
 
 pub fn Game.new(seed: u32) -> Game {
+  claim result.deal == 1 and result.phase == :translating and result.leader == :okoro
+
   var rng = random.stream(seed, 0)
   secret = Cipher.shuffled(edit rng)
   Game {
@@ -155,6 +157,20 @@ pub fn Game.play(edit self, yours: Sign) {
     identical(self, old self)
   }
 
+  // The round is a win in this deal, and in no other, for each card that no card beats.
+  claim if old @can_play(yours) {
+    cards = @rounds[old @rounds.size].cards
+    every seat: Seat {
+      is_top = every other: Seat {
+        @cipher.value(cards.at(other)) <= @cipher.value(cards.at(seat))
+      }
+
+      every deal: Deal {
+        @wins_of(seat, deal) == (old self).wins_of(seat, deal) + Int(is_top and deal == @deal)
+      }
+    }
+  }
+
   // A card that has been shown is the card that's played, whatever the player answers.
   claim every seat: Seat {
     if old @can_play(yours) and (old self).face_up(seat) is some(shown) {
@@ -189,6 +205,10 @@ pub fn Game.gather(edit self) {
     identical(self, Game { ..old self, leader: @leader, phase })
   } else {
     identical(self, old self)
+  }
+
+  claim if old @phase == :judged {
+    @leader == @rounds[@rounds.size - 1].next_leader(old @leader)
   }
 
   round = @judged_round() else return
@@ -318,28 +338,68 @@ pub fn Game.inscription(self) -> Cipher? {
 
 pub fn Game.rounds_left(self) -> Size { rounds_before(@deal) + rounds_in(@deal) - @rounds.size }
 
-pub fn Game.wager_of(self, seat: Seat, deal: Deal) -> Size? { (try @wagers.get(deal - 1)).at(seat) }
+// ---- The score ----
+
+pub fn Game.wager_of(self, seat: Seat, deal: Deal) -> Size? {
+  claim result == if deal <= @wagers.size { some(@wagers[deal - 1].at(seat)) } else { none }
+
+  (try @wagers.get(deal - 1)).at(seat)
+}
 
 pub fn Game.wins_of(self, seat: Seat, deal: Deal) -> Size {
+  claim result == @rounds_of(deal).count(round => round.is_highest.at(seat))
+  claim result <= rounds_in(deal)
+
   from = min(rounds_before(deal), @rounds.size)
   to = min(from + rounds_in(deal), @rounds.size)
   @rounds[from..to].count(round => round.is_highest.at(seat))
 }
 
+spec fn Game.rounds_of(self, deal: Deal) -> [Round] {
+  if deal > @deal { return [] }
+  if deal == @deal {
+    @rounds[rounds_before(deal)..]
+  } else {
+    @rounds[rounds_before(deal)..rounds_before(deal + 1)]
+  }
+}
+
+// A deal counts once its last round has been cleared from the table.
+spec fn Game.is_scored(self, deal: Deal) -> Bool {
+  deal < @deal or (deal == @deal and @phase is :scored | :revealed)
+}
+
 pub fn Game.scored_deals(self) -> List<Deal> {
+  claim every index, deal in result { deal == index + 1 }
+  claim every deal: Deal { @is_scored(deal) == (deal <= result.size) }
+
   count = if @phase is :scored | :revealed { @deal } else { @deal - 1 }
   List.filled_by(count, index => Deal(index + 1))
 }
 
 pub fn Game.points_of(self, seat: Seat, deal: Deal) -> Int {
+  claim @wager_of(seat, deal) is some(wager) and result == points(wager, @wins_of(seat, deal))
+
   points(@wager_of(seat, deal) else panic("that deal has no wagers"), @wins_of(seat, deal))
 }
 
+spec fn Game.earned(self, seat: Seat, deal: Deal) -> Int {
+  if @is_scored(deal) { @points_of(seat, deal) } else { 0 }
+}
+
 pub fn Game.score_of(self, seat: Seat) -> Int {
+  claim result == @earned(seat, 1) + @earned(seat, 2) + @earned(seat, 3) + @earned(seat, 4)
+
   @scored_deals().sum(deal => @points_of(seat, deal))
 }
 
 // Everyone who has the top score.
 pub fn Game.front_runners(self) -> List<Seat> {
+  claim every seat: Seat {
+    result.has(seat) == every other: Seat { @score_of(other) <= @score_of(seat) }
+  }
+
+  claim not result.is_empty() and result.all_distinct(seat => seat)
+
   Seat.all.filter(seat => Seat.all.all(other => @score_of(other) <= @score_of(seat)))
 }
