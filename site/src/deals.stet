@@ -94,6 +94,15 @@ pub fn times_held(hands: BySeat<List<Sign>>, sign: Sign) -> Int {
   copies(hands.you, sign) + copies(hands.okoro, sign) + copies(hands.vance, sign)
 }
 
+pub proof fn has_no_repeats(hands: BySeat<List<Sign>>, seat: Seat) {
+  require every sign: Sign { times_held(hands, sign) <= 1 }
+  claim hands.at(seat).all_distinct(sign => sign)
+
+  prove every sign in hands.at(seat) {
+    times_held(hands, sign) <= 1 and copies(hands.at(seat), sign) <= 1
+  }
+}
+
 spec fn copies_in_piles(cards: [Sign], size: Int, sign: Sign) -> Int {
   copies(cards[..size], sign)
     + copies(cards[size..2 * size], sign)

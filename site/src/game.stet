@@ -4,8 +4,8 @@ import json { Json }
 import random { Rng }
 import ./cipher { Cipher, Script, Sign, deck_size, script_size }
 import ./deals {
-  Deal, after_playing, deal_count, deal_hands, rounds_before, rounds_in, spare_cards, times_among,
-  times_held,
+  Deal, after_playing, deal_count, deal_hands, has_no_repeats, rounds_before, rounds_in,
+  spare_cards, times_among, times_held,
 }
 import ./evidence { Clue, Evidence, Round, judge }
 import ./rival { Outlook }
@@ -75,6 +75,7 @@ fn times_played(rounds: [Round], sign: Sign) -> Int {
 }
 
 pub fn Game.new(seed: u32) -> Game {
+  claim never panics
   claim result.deal == 1 and result.phase == :translating and result.leader == :okoro
 
   var rng = random.stream(seed, 0)
@@ -105,6 +106,7 @@ fn first_clues(secret: Cipher, edit rng: Rng) -> List<Clue> {
 
 // Each scholar privately learns the value of one card in their hand.
 pub fn Game.translate(edit self, yours: Sign) {
+  claim never panics
   claim if old @can_translate(yours) {
     every seat: Seat {
       @clues.at(seat) == (old @clues.at(seat)) + [(old self).next_clue(seat, yours)]
@@ -127,11 +129,14 @@ pub fn Game.translate(edit self, yours: Sign) {
   }
 
   if not @can_translate(yours) { return }
+  proof has_a_card_to_translate(self, :okoro)
+  proof has_a_card_to_translate(self, :vance)
   @clues = by_seat(seat => @clues.at(seat) + [@next_clue(seat, yours)])
   @phase = :wagering
 }
 
 pub fn Game.wager(edit self, yours: Size) {
+  claim never panics except ["deep recursion"]
   claim if old @can_wager(yours) {
     every seat: Seat {
       @wagers[@deal - 1].at(seat) == (old self).next_wager(seat, yours)
@@ -151,6 +156,7 @@ pub fn Game.wager(edit self, yours: Size) {
 }
 
 pub fn Game.play(edit self, yours: Sign) {
+  claim never panics except ["deep recursion"]
   claim if old @can_play(yours) {
     @rounds == (old @rounds) + [judge(@cipher, by_seat(seat => (old self).next_card(seat, yours)))]
   } else {
@@ -200,6 +206,7 @@ pub fn Game.play(edit self, yours: Sign) {
 
 // Clears the table after a round.
 pub fn Game.gather(edit self) {
+  claim never panics
   claim if old @phase == :judged {
     phase: Phase = if old @rounds_left() == 0 { :scored } else { :playing }
     identical(self, Game { ..old self, leader: @leader, phase })
@@ -219,6 +226,7 @@ pub fn Game.gather(edit self) {
 
 // Goes on to the next deal, or after the last one, to the inscription.
 pub fn Game.close_deal(edit self) {
+  claim never panics
   claim if old @phase != :scored {
     identical(self, old self)
   } else if old @deal == deal_count {
@@ -245,6 +253,34 @@ pub fn Game.can_translate(self, sign: Sign) -> Bool {
 fn Game.can_wager(self, wager: Size) -> Bool { @phase == :wagering and wager <= rounds_in(@deal) }
 
 pub fn Game.can_play(self, sign: Sign) -> Bool { @phase == :playing and @hands.you.has(sign) }
+
+// No match, even a saved one, leaves the player with nothing to do.
+pub proof fn player_is_never_stuck(game: Game) {
+  claim if game.phase == :translating {
+    any sign in game.your_hand() { game.can_translate(sign) }
+  }
+
+  claim if game.phase == :wagering {
+    every wins in 0..=rounds_in(game.deal) { game.can_wager(wins) }
+  }
+
+  claim if game.phase == :playing {
+    not game.your_hand().is_empty() and every sign in game.your_hand() { game.can_play(sign) }
+  }
+
+  if game.phase == :translating { has_a_card_to_translate(game, :you) }
+}
+
+proof fn has_a_card_to_translate(game: Game, seat: Seat) {
+  require game.phase == :translating
+  claim any sign in game.hands.at(seat) {
+    every clue in game.clues.at(seat) { clue.sign != sign }
+  }
+
+  (hand, known) = (game.hands.at(seat), game.clues.at(seat).map(clue => clue.sign))
+  has_no_repeats(game.hands, seat)
+  if hand.all(sign => known.has(sign)) { pigeonhole(hand, sign => sign, known) }
+}
 
 // ---- The rivals' choices ----
 
@@ -313,6 +349,7 @@ pub fn Game.your_evidence(self) -> Evidence {
 
 // Both rivals choose before any card is shown. Those who come before the player then show theirs.
 pub fn Game.face_up(self, seat: Seat) -> Sign? {
+  claim never panics except ["deep recursion"]
   spec is_ahead_of_you =
     seat != :you and @leader != :you and (seat == @leader or seat == @leader.next)
   claim match @phase {
@@ -388,6 +425,7 @@ spec fn Game.earned(self, seat: Seat, deal: Deal) -> Int {
 }
 
 pub fn Game.score_of(self, seat: Seat) -> Int {
+  claim never panics
   claim result == @earned(seat, 1) + @earned(seat, 2) + @earned(seat, 3) + @earned(seat, 4)
 
   @scored_deals().sum(deal => @points_of(seat, deal))
@@ -395,6 +433,7 @@ pub fn Game.score_of(self, seat: Seat) -> Int {
 
 // Everyone who has the top score.
 pub fn Game.front_runners(self) -> List<Seat> {
+  claim never panics
   claim every seat: Seat {
     result.has(seat) == every other: Seat { @score_of(other) <= @score_of(seat) }
   }

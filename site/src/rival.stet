@@ -8,8 +8,15 @@ import ./scoring { points }
 // cipher, nobody else's hand or clues, and none of the cards in the round that's being played.
 pub data Outlook { hand: List<Sign>, evidence: Evidence, wins: Size, rounds_left: Size }
 
+// The planner recurses once for each round that's left, so this keeps it shallow too.
+fn Outlook.can_plan(self) -> Bool {
+  1 <= @rounds_left <= @hand.size <= deck_size and @wins <= deck_size
+}
+
 // Looks up the card about which the least is known.
 pub fn choose_translation(outlook: Outlook) -> Sign {
+  require outlook.hand.any(sign => not outlook.evidence.has_clue(sign))
+  claim never panics
   claim outlook.hand.has(result) and not outlook.evidence.has_clue(result)
 
   notebook = Notebook(outlook.evidence)
@@ -19,6 +26,8 @@ pub fn choose_translation(outlook: Outlook) -> Sign {
 }
 
 pub fn choose_wager(outlook: Outlook) -> Size {
+  require outlook.can_plan()
+  claim never panics except ["deep recursion"]
   claim result <= outlook.rounds_left
 
   chances = chances_of_winning(outlook)
@@ -28,6 +37,8 @@ pub fn choose_wager(outlook: Outlook) -> Size {
 }
 
 pub fn choose_card(outlook: Outlook, wager: Size) -> Sign {
+  require outlook.can_plan()
+  claim never panics except ["deep recursion"]
   claim outlook.hand.has(result)
 
   var planner = Planner(chances_of_winning(outlook), wager)
@@ -70,11 +81,20 @@ data Play { place: Int, points: F64 }
 
 // Tries every order in which the hand could be played, and remembers each position that it solves.
 type Planner { chances: List<F64>, wager: Size, solved: Map<(Int, Size), Play> }
+  claim 1 <= @chances.size <= deck_size
+  claim every _, play in @solved { 0 <= play.place < @chances.size }
 
-fn Planner.new(chances: [F64], wager: Size) -> Planner { Planner { chances, wager, solved: Map() } }
+fn Planner.new(chances: [F64], wager: Size) -> Planner {
+  proved require 1 <= chances.size <= deck_size
+
+  Planner { chances, wager, solved: Map() }
+}
 
 // `spent` has a bit for each place in the hand whose card is gone.
 fn Planner.best_play(edit self, spent: Int, wins: Size, rounds_left: Size) -> Play {
+  proved require rounds_left >= 1 and wins + rounds_left <= 2 * deck_size
+  claim @chances.size == old @chances.size and 0 <= result.place < @chances.size
+
   if @solved.get((spent, wins)) is some(play) { return play }
 
   var best = Play { place: 0, points: -1.0 }
@@ -92,6 +112,9 @@ fn Planner.best_play(edit self, spent: Int, wins: Size, rounds_left: Size) -> Pl
 }
 
 fn Planner.prospects(edit self, spent: Int, wins: Size, rounds_left: Size) -> F64 {
+  proved require wins + rounds_left <= 2 * deck_size
+  claim @chances.size == old @chances.size
+
   if rounds_left == 0 { return F64(points(@wager, wins)) }
   @best_play(spent, wins, rounds_left).points
 }
