@@ -28,6 +28,11 @@ pub spec fn Bounds.admits(self, cipher: Cipher) -> Bool {
   every sign: Sign { @lows[sign] <= cipher.value(sign) <= @highs[sign] }
 }
 
+// How much further the bounds could move inward, which shows that narrowing them comes to an end.
+pub spec fn Bounds.slack(self) -> Int {
+  @highs.sum(high => Int(high)) + @lows.sum(low => script_size - low)
+}
+
 pub fn Bounds.supposing(take self, sign: Sign, value: Value) -> Bounds {
   claim every cipher: Cipher {
     if (old self).admits(cipher) and cipher.value(sign) == value { result.admits(cipher) }
@@ -57,12 +62,16 @@ fn Bounds.narrowed_by(self, links: [Link]) -> Bounds? {
 
   var bounds = self, has_moved = true
   while has_moved {
+    decreases bounds.slack() + Int(has_moved)
     invariant every cipher: Cipher {
       if @admits(cipher) and all_hold(links, cipher) { bounds.admits(cipher) }
     }
 
     has_moved = false
+    spec slack_before = bounds.slack()
     for link in links {
+      invariant bounds.slack() + Int(has_moved) <= slack_before
+
       floor = bounds.lows[link.lower] + link.margin
       ceiling = bounds.highs[link.upper] - link.margin
       if floor > bounds.highs[link.upper] { return none }

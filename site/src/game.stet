@@ -106,6 +106,7 @@ fn first_clues(secret: Cipher, edit rng: Rng) -> List<Clue> {
 
 // Each scholar privately learns the value of one card in their hand.
 pub fn Game.translate(edit self, yours: Sign) {
+  claim terminates
   claim never panics
   claim if old @can_translate(yours) {
     every seat: Seat {
@@ -136,6 +137,7 @@ pub fn Game.translate(edit self, yours: Sign) {
 }
 
 pub fn Game.wager(edit self, yours: Size) {
+  claim terminates
   claim never panics except ["deep recursion"]
   claim if old @can_wager(yours) {
     every seat: Seat {
@@ -156,6 +158,7 @@ pub fn Game.wager(edit self, yours: Size) {
 }
 
 pub fn Game.play(edit self, yours: Sign) {
+  claim terminates
   claim never panics except ["deep recursion"]
   claim if old @can_play(yours) {
     @rounds == (old @rounds) + [judge(@cipher, by_seat(seat => (old self).next_card(seat, yours)))]
@@ -206,6 +209,7 @@ pub fn Game.play(edit self, yours: Sign) {
 
 // Clears the table after a round.
 pub fn Game.gather(edit self) {
+  claim terminates
   claim never panics
   claim if old @phase == :judged {
     phase: Phase = if old @rounds_left() == 0 { :scored } else { :playing }
@@ -349,6 +353,7 @@ pub fn Game.your_evidence(self) -> Evidence {
 
 // Both rivals choose before any card is shown. Those who come before the player then show theirs.
 pub fn Game.face_up(self, seat: Seat) -> Sign? {
+  claim terminates
   claim never panics except ["deep recursion"]
   spec is_ahead_of_you =
     seat != :you and @leader != :you and (seat == @leader or seat == @leader.next)

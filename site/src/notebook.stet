@@ -36,6 +36,8 @@ pub spec fn Notebook.admits(self, cipher: Cipher) -> Bool {
 }
 
 pub fn Notebook.new(evidence: Evidence) -> Notebook {
+  claim terminates
+  claim never panics
   claim every cipher: Cipher {
     if evidence.fits(cipher) { result.admits(cipher) }
   }
@@ -46,6 +48,8 @@ pub fn Notebook.new(evidence: Evidence) -> Notebook {
 
 // How `a` stands against `b`.
 pub fn Notebook.compare(self, a: Sign, b: Sign) -> Comparison {
+  claim terminates
+  claim never panics
   claim every cipher: Cipher {
     if @admits(cipher) { result.holds(cipher.value(a), cipher.value(b)) }
   }
@@ -65,6 +69,8 @@ pub fn Notebook.rules_out(self, link: Link) -> Bool {
 
 // The values that haven't been ruled out for this sign, from the lowest up.
 pub fn Notebook.possible_values(self, sign: Sign) -> List<Value> {
+  claim terminates
+  claim never panics
   claim every cipher: Cipher {
     if @admits(cipher) { result.has(cipher.value(sign)) }
   }
@@ -121,10 +127,14 @@ fn trimmed(start: Bounds, links: [Link]) -> Bounds {
 
   var bounds = start, has_moved = true
   while has_moved {
+    decreases bounds.slack() + Int(has_moved)
     invariant loses_no_cipher(start, bounds, links)
 
     has_moved = false
+    spec slack_before = bounds.slack()
     for sign in 0..deck_size {
+      invariant bounds.slack() + Int(has_moved) <= slack_before
+
       (low, high) = (bounds.lows[sign], bounds.highs[sign])
       if low < high and not could_be(bounds, links, sign, low) {
         bounds.lows[sign] = low + 1

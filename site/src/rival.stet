@@ -94,6 +94,7 @@ fn Planner.new(chances: [F64], wager: Size) -> Planner {
 fn Planner.best_play(edit self, spent: Int, wins: Size, rounds_left: Size) -> Play {
   proved require rounds_left >= 1 and wins + rounds_left <= 2 * deck_size
   claim @chances.size == old @chances.size and 0 <= result.place < @chances.size
+  decreases (rounds_left, 0)
 
   if @solved.get((spent, wins)) is some(play) { return play }
 
@@ -114,6 +115,7 @@ fn Planner.best_play(edit self, spent: Int, wins: Size, rounds_left: Size) -> Pl
 fn Planner.prospects(edit self, spent: Int, wins: Size, rounds_left: Size) -> F64 {
   proved require wins + rounds_left <= 2 * deck_size
   claim @chances.size == old @chances.size
+  decreases (rounds_left, 1)
 
   if rounds_left == 0 { return F64(points(@wager, wins)) }
   @best_play(spent, wins, rounds_left).points
