@@ -1,5 +1,6 @@
 // The drawings of signs and cards.
 import ./cipher { Sign, Value, all_values, script_of }
+import ./readings { is_deciphered }
 import ./signs { nickname, strokes }
 import ./wording { range_label }
 
@@ -29,7 +30,7 @@ pub view Card(sign: Sign, values: [Value]) {
   <span class="tablet {script_of(sign).name}">
     <Glyph sign={sign}/>
     <span class="nickname">{nickname(sign)}</span>
-    <span class="label" class.known={values.size == 1}>
+    <span class="label" class.known={is_deciphered(values)}>
       <span class="worth" key={range_label(values)}>{range_label(values)}</span>
       <span class="gauge">
         for value in all_values { <i class.possible={values.has(value)}></i> }

@@ -1,7 +1,8 @@
 // The notebook's entry for one sign: what it may be worth, and how it compares with the others.
 import ./cards { Chip }
-import ./cipher { Sign, deck }
+import ./cipher { Sign }
 import ./notebook { Comparison }
+import ./readings { is_deciphered, relatives }
 import ./session
 import ./signs { nickname }
 import ./study
@@ -17,7 +18,7 @@ pub view Entry(sign: Sign) {
       <b>{values_in_full(@values)}</b>
       if session.evidence.has_clue(sign) {
         ", by your own translation."
-      } else if @values.size == 1 {
+      } else if is_deciphered(@values) {
         ", by deduction."
       } else {
         "."
@@ -32,7 +33,7 @@ pub view Entry(sign: Sign) {
 }
 
 view Relatives(sign: Sign, standing: Comparison, title: Str) {
-  live found = deck.filter(other => other != sign and study.standings.get(other) == standing)
+  live found = relatives(study.standings, sign, standing)
 
   <dt><span aria-hidden="true">{standing.mark}</span>{title}</dt>
   <dd class={standing.name}>

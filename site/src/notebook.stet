@@ -75,7 +75,15 @@ pub fn Notebook.possible_values(self, sign: Sign) -> List<Value> {
     if @admits(cipher) { result.has(cipher.value(sign)) }
   }
 
+  claim is_rising(result)
+
   all_values.filter(value => could_be(@bounds, @links, sign, value))
+}
+
+pub spec fn is_rising(values: [Value]) -> Bool {
+  every later in 0..values.size {
+    every earlier in 0..later { values[earlier] < values[later] }
+  }
 }
 
 fn could_be(bounds: Bounds, links: [Link], sign: Sign, value: Value) -> Bool {

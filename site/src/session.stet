@@ -1,8 +1,9 @@
 // The match that's being played, which is kept in the browser, and the player's notebook on it.
 import storage
-import ./cipher { Sign, deck }
+import ./cipher { Sign }
 import ./game { Game }
 import ./notebook { Notebook }
+import ./readings { is_deciphered, possible_by_sign }
 import ./seats { Seat }
 
 var first_game = random_game()
@@ -12,9 +13,8 @@ pub live current = @saved.value
 pub live evidence = @current.your_evidence()
 pub live notes = Notebook(@evidence)
 
-// The values that each sign may have, in the order of the deck.
-pub live possible = deck.map(sign => @notes.possible_values(sign))
-pub live deciphered_count = @possible.count(values => values.size == 1)
+pub live possible = possible_by_sign(@notes)
+pub live deciphered_count = @possible.count(values => is_deciphered(values))
 
 pub live face_up = Seat.all.filter_map(seat => @current.face_up(seat))
 

@@ -1,6 +1,7 @@
 // The full inscription: a counting song, with each line's number carved in all three scripts.
 import ./cards { Strokes }
 import ./cipher { Cipher, Sign, Value, all_values, deck, script_of }
+import ./readings { is_deciphered }
 import ./session
 import ./signs { nickname }
 
@@ -57,7 +58,7 @@ view Stone() {
 }
 
 view Carving(sign: Sign) {
-  <g class="carving {script_of(sign).name}" class.gilded={session.possible[sign].size == 1}>
+  <g class="carving {script_of(sign).name}" class.gilded={is_deciphered(session.possible[sign])}>
     <rect x="-26" y="-24" width="52" height="52" rx="7"/>
     <g transform="translate(0 -5) scale(1.25)"><Strokes sign={sign}/></g>
     <text y="20">{nickname(sign)}</text>

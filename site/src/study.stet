@@ -1,6 +1,7 @@
 // Which sign the player is looking up in the notebook.
-import ./cipher { Sign, deck }
+import ./cipher { Sign }
 import ./notebook { Comparison }
+import ./readings { standings_against }
 import ./session
 
 var pointed: Sign? = none
@@ -10,7 +11,7 @@ pub live subject: Sign? = if @pointed is none { @pinned } else { @pointed }
 
 // How each sign of the deck stands against the subject. It's empty if there's no subject.
 pub live standings: List<Comparison> = match @subject {
-  some(sign) => deck.map(other => session.notes.compare(other, sign))
+  some(sign) => standings_against(session.notes, sign)
   none => []
 }
 

@@ -1,6 +1,7 @@
 // The sentences that the page builds from the state of the match.
 import ./cipher { Value, script_size }
 import ./evidence { Round }
+import ./notebook { is_rising }
 import ./seats { Seat }
 import ./signs { nickname }
 
@@ -12,8 +13,23 @@ pub fn listed(words: [Text], conjunction: Str) -> Text {
 
 // Just the ends of a sign's range, for the corner of a card.
 pub fn range_label(values: [Value]) -> Text {
+  require not values.is_empty()
+  claim never panics
+  claim if is_rising(values) {
+    every value in values { label_allows(result, value) }
+  }
+
+  claim if values is [value] { result == "{value}" }
+
   (low, high) = (values[0], values[values.size - 1])
   if low == high { "{low}" } else if high - low + 1 == script_size { "?" } else { "{low}–{high}" }
+}
+
+// Whether someone who reads this label would think that the card could have this value.
+pub spec fn label_allows(label: Str, value: Value) -> Bool {
+  label == "?" or label == "{value}" or any low: Value {
+    any high: Value { low <= value <= high and label == "{low}–{high}" }
+  }
 }
 
 // Every value that a sign may have, as in "1–4, 6 or 7".

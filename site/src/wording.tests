@@ -1,3 +1,5 @@
+import ./cipher { all_values }
+
 expect range_label([4]) == "4"
 expect range_label([2, 3, 7]) == "2–7"
 expect range_label([1, 2, 8, 9]) == "?"
@@ -10,3 +12,25 @@ expect wager_outcome(1, 3) == "2 too many"
 
 expect final_verdict([:you]) == "You win the match!"
 expect final_verdict(Seat.all) == "You, Okoro and Vance share the match."
+
+// Reads "1–3, 5 or 7" as a player would.
+fn values_named_by(text: Str) -> List<Value> {
+  ranges = text.replace(" or ", ", ").split_text(", ").list().map(part => {
+    (low, high) = part.cut_text("–")
+    (number_in(low), number_in(high else low))
+  })
+
+  all_values.filter(value => ranges.any(((low, high)) => low <= value <= high))
+}
+
+fn number_in(text: Str) -> Int { text.to_int() else panic("that isn't a number") }
+
+test "each of the 511 sets of values reads back from its words, and its ends from its label" {
+  for bits in 1..512 {
+    values = all_values.filter(value => ((bits >> (value - 1)) & 1) == 1)
+    expect values_named_by(values_in_full(values)) == values
+
+    labeled = values_named_by(range_label(values).replace("?", "1–9"))
+    expect (labeled.min(), labeled.max()) == (values.min(), values.max())
+  }
+}
