@@ -1,7 +1,7 @@
 // The notebook's drawing of the known order.
 import ./bounds { Link }
 import ./cards { Strokes }
-import ./chart_layout { Layout, Thread, is_evident, threads }
+import ./chart_layout { Layout, Thread, lines, threads }
 import ./cipher { Script, all_values, script_of }
 import ./notebook { links_in }
 import ./session
@@ -104,10 +104,7 @@ view Lines(all_threads: [Thread], layout: Layout) {
     <path d="M0 0L-7-3.2V3.2Z"/>
   </marker>
   <marker id="pin" markerUnits="userSpaceOnUse"><circle r="2"/></marker>
-  for link in Set.of(session.notes.links) key link {
-    if is_evident(link, all_threads) and not @newest.has(link) { continue }
-    // A tie is a link each way, and one line does for both.
-    if link.is_tie() and link.upper > link.lower { continue }
+  for link in Set.of(lines(session.evidence.rounds, @newest, all_threads)) key link {
     <path
       class="line"
       class.faded={study.subject is some(sign) and sign != link.upper and sign != link.lower}

@@ -1,7 +1,11 @@
 // Where everything goes in the notebook's chart. Each sign has a thread of its own, and hangs on it
 // halfway between the least and the most that it could be worth.
-import ./bounds { Link }
-import ./cipher { Script, Sign, Value, deck, script_of, script_size }
+import ./bounds { Link, above, at_least }
+import ./cipher { Cipher, Script, Sign, Value, deck, deck_size, script_of, script_size }
+import ./evidence { Round }
+import ./notebook { links_in }
+import ./readings { allows }
+import ./seats { Seat }
 
 const margin = 22.0
 const thread_gap = 26.0
@@ -18,6 +22,13 @@ pub fn Thread.middle(self) -> F64 { F64(@low + @high) / 2.0 }
 
 // Gives a thread for each sign, in the order of the deck.
 pub fn threads(possible: [List<Value>]) -> List<Thread> {
+  claim result.size == deck_size and every sign: Sign { result[sign].sign == sign }
+  claim every cipher: Cipher {
+    if allows(possible, cipher) {
+      every sign: Sign { result[sign].low <= cipher.value(sign) <= result[sign].high }
+    }
+  }
+
   ends = possible.map(values => (values[0], values[values.size - 1]))
   deck.map(sign => {
     script = script_of(sign)
@@ -28,9 +39,78 @@ pub fn threads(possible: [List<Value>]) -> List<Thread> {
   })
 }
 
+// The arrows and the arches to draw. The newest are drawn even if the threads make them needless.
+pub fn lines(rounds: [Round], newest: [Link], all_threads: [Thread]) -> List<Link> {
+  require all_threads.size == deck_size
+
+  // An arrow runs down to a sign that's worth less, and an arch joins two that are equal.
+  claim every cipher: Cipher {
+    if rounds.all(round => round.fits(cipher)) {
+      every line in result {
+        (upper, lower) = (cipher.value(line.upper), cipher.value(line.lower))
+        if line.is_tie() { upper == lower } else { upper > lower }
+      }
+    }
+  }
+
+  // Rubbing lines out loses no verdict.
+  claim every round in rounds {
+    every winner: Seat {
+      if round.is_highest.at(winner) {
+        shows_verdict(result, all_threads, round, winner, winner.next)
+          and shows_verdict(result, all_threads, round, winner, winner.next.next)
+      }
+    }
+  }
+
+  // An old line stays only if the threads wouldn't show the same without it.
+  claim every line in result {
+    newest.has(line)
+      or not if line.is_tie() {
+        shows_tie([], all_threads, line.upper, line.lower)
+      } else {
+        shows_win([], all_threads, line.upper, line.lower)
+      }
+  }
+
+  links_in(rounds).filter(link => {
+    // A tie is a link each way, and one line does for both.
+    is_second_of_tie = link.is_tie() and link.upper > link.lower
+    not is_second_of_tie and (newest.has(link) or not is_evident(link, all_threads))
+  })
+}
+
+spec fn shows_verdict(
+  drawn: [Link],
+  all_threads: [Thread],
+  round: Round,
+  winner: Seat,
+  other: Seat,
+) -> Bool {
+  (a, b) = (round.cards.at(winner), round.cards.at(other))
+  if round.is_highest.at(other) {
+    shows_tie(drawn, all_threads, a, b)
+  } else {
+    shows_win(drawn, all_threads, a, b)
+  }
+}
+
+spec fn shows_win(drawn: [Link], all_threads: [Thread], winner: Sign, loser: Sign) -> Bool {
+  drawn.has(above(winner, loser)) or all_threads[winner].low > all_threads[loser].high
+}
+
+spec fn shows_tie(drawn: [Link], all_threads: [Thread], a: Sign, b: Sign) -> Bool {
+  (first, second) = (all_threads[a], all_threads[b])
+  drawn.has(at_least(a, b))
+    or drawn.has(at_least(b, a))
+    or first.low == first.high == second.low == second.high
+}
+
 // Whether the two threads show this link by themselves, so that its line can be rubbed out.
-pub fn is_evident(link: Link, all_threads: [Thread]) -> Bool {
-  all_threads[link.upper].low >= all_threads[link.lower].high + link.margin
+fn is_evident(link: Link, all_threads: [Thread]) -> Bool {
+  (upper, lower) = (all_threads[link.upper], all_threads[link.lower])
+  if not link.is_tie() { return upper.low > lower.high }
+  upper.low == upper.high and lower.low == lower.high and upper.low == lower.low
 }
 
 fn lane_start(script: Script) -> F64 { margin + F64(Int(script)) * (lane_width + lane_gap) }

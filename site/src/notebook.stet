@@ -111,6 +111,25 @@ pub fn links_in(rounds: [Round]) -> List<Link> {
     if rounds.all(round => round.fits(cipher)) { all_hold(result, cipher) }
   }
 
+  // A link with no margin is only ever made for a real tie.
+  claim every cipher: Cipher {
+    if rounds.all(round => round.fits(cipher)) {
+      every link in result {
+        if link.is_tie() { cipher.value(link.upper) == cipher.value(link.lower) }
+      }
+    }
+  }
+
+  // No verdict is left out.
+  claim every round in rounds {
+    every winner: Seat {
+      if round.is_highest.at(winner) {
+        result.has(link_between(round, winner, winner.next))
+          and result.has(link_between(round, winner, winner.next.next))
+      }
+    }
+  }
+
   var links = List<Link>()
   for round in rounds {
     for winner in Seat.all {
