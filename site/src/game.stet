@@ -340,6 +340,9 @@ fn Game.outlook(self, seat: Seat) -> Outlook {
 
 // ---- What the player may see ----
 
+// Only a proof can call this.
+pub spec fn Game.secret(self) -> Cipher { @cipher }
+
 pub fn Game.your_hand(self) -> List<Sign> { @hands.you }
 
 pub fn Game.your_evidence(self) -> Evidence {
@@ -365,6 +368,16 @@ pub fn Game.face_up(self, seat: Seat) -> Sign? {
 
   if @judged_round() is some(round) { return round.cards.at(seat) }
   if @phase == :playing and seat.plays_before_you(@leader) { @rival_card(seat) } else { none }
+}
+
+pub fn Game.face_up_cards(self) -> List<Sign> {
+  claim every sign: Sign {
+    result.has(sign) == any seat: Seat { @face_up(seat) == sign }
+  }
+
+  claim result.size == Seat.all.count(seat => @face_up(seat) is not none)
+
+  Seat.all.filter_map(seat => @face_up(seat))
 }
 
 pub fn Game.judged_round(self) -> Round? {

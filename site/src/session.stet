@@ -4,7 +4,6 @@ import ./cipher { Sign }
 import ./game { Game }
 import ./notebook { Notebook }
 import ./readings { is_deciphered, possible_by_sign }
-import ./seats { Seat }
 
 var first_game = random_game()
 live saved = storage.slot("match", @first_game)
@@ -16,7 +15,7 @@ pub live notes = Notebook(@evidence)
 pub live possible = possible_by_sign(@notes)
 pub live deciphered_count = @possible.count(values => is_deciphered(values))
 
-pub live face_up = Seat.all.filter_map(seat => @current.face_up(seat))
+pub live face_up = @current.face_up_cards()
 
 fn random_game() -> Game { Game(u32(Random.below(1 << 32))) }
 
