@@ -1,6 +1,9 @@
+import random
 import ./cipher { deck, script_of }
 import ./evidence { judge }
-import ./samples { clue, played, shuffled, star, tide, wedge }
+import ./game { Game }
+import ./samples { clue, played, shuffled, star, step, tide, wedge }
+import ./search { Order, find_key }
 import ./seats { BySeat }
 
 test "with no evidence, anything could be worth anything" {
@@ -58,6 +61,14 @@ test "the notebook misses nothing that a search of four signs finds" {
   for i, a in few_signs {
     possible = all_values.filter(value => worlds.any(world => world[i] == value))
     expect notebook.possible_values(a) == possible
+
+    // This also checks the quicker search, which the next test relies on.
+    for value in all_values {
+      var rng = random.new(value)
+      supposed = Evidence { ..evidence, clues: evidence.clues + [Clue { sign: a, value }] }
+      expect (find_key(supposed, [], edit rng) is not none) == possible.has(value)
+    }
+
     for j, b in few_signs {
       stated = notebook.compare(a, b)
       expect (stated == :higher) == worlds.all(world => world[i] > world[j])
@@ -82,4 +93,87 @@ fn is_possible(world: [Value], evidence: Evidence) -> Bool {
       values = Seat.all.map(seat => worth(world, round.cards.at(seat)))
       Seat.all.all(seat => round.is_highest.at(seat) == (values.max() == values[Int(seat)]))
     })
+}
+
+// The notebook doesn't search, so it misses a little. These limits are what it misses today.
+test "on the whole deck, the notebook finds nearly all that an exact search finds" {
+  set_time_limit(240s)
+  var comparisons = Tally {}, exclusions = Tally {}
+  for seed in 0..80 {
+    var game = Game(u32(seed))
+    while game.phase != :revealed {
+      if game.phase == :playing {
+        var audit = Audit(game.your_evidence())
+        for card in game.your_hand() {
+          audit.count_comparisons(card, edit comparisons)
+          audit.count_exclusions(card, edit exclusions)
+        }
+      }
+
+      step(edit game)
+    }
+  }
+
+  expect (comparisons.facts, exclusions.facts) == (61428, 38971)
+  expect comparisons.missed <= 296
+  expect exclusions.missed <= 71
+}
+
+// How many facts follow from the evidence, and how many of those the notebook doesn't state.
+data Tally { facts: Int = 0, missed: Int = 0 }
+
+fn Tally.add(edit self, follows: Bool, is_stated: Bool) {
+  expect follows or not is_stated
+  @facts += Int(follows)
+  @missed += Int(follows and not is_stated)
+}
+
+// Keeps each key that it has found, since one key refutes many comparisons.
+type Audit { evidence: Evidence, notebook: Notebook, keys: List<Cipher>, rng: random.Rng }
+
+fn Audit.new(evidence: Evidence) -> Audit {
+  var rng = random.new(0)
+  key = find_key(evidence, [], edit rng) else panic("the real key fits")
+  Audit { evidence, notebook: Notebook(evidence), keys: [key], rng }
+}
+
+// A comparison follows just when no key disagrees with the first one.
+fn Audit.count_comparisons(edit self, card: Sign, edit tally: Tally) {
+  for other in deck.filter(sign => sign != card) {
+    first = standing(@keys[0], card, other)
+    for opposite in opposites(first, card, other) {
+      if @keys.any(key => standing(key, card, other) != first) { break }
+      if find_key(@evidence, [opposite], edit @rng) is some(key) { @keys.push(key) }
+    }
+
+    stated = @notebook.compare(card, other)
+    expect stated == :unknown or stated == first
+    tally.add(@keys.all(key => standing(key, card, other) == first), stated == first)
+  }
+}
+
+// A value is excluded just when no key gives it to the card.
+fn Audit.count_exclusions(edit self, card: Sign, edit tally: Tally) {
+  stated = @notebook.possible_values(card)
+  for value in all_values {
+    if @keys.all(key => key.value(card) != value) {
+      supposed = Evidence { ..@evidence, clues: @evidence.clues + [Clue { sign: card, value }] }
+      if find_key(supposed, [], edit @rng) is some(key) { @keys.push(key) }
+    }
+
+    tally.add(@keys.all(key => key.value(card) != value), not stated.has(value))
+  }
+}
+
+fn standing(key: Cipher, a: Sign, b: Sign) -> Comparison {
+  if key.value(a) == key.value(b) { return :equal }
+  if key.value(a) > key.value(b) { :higher } else { :lower }
+}
+
+fn opposites(comparison: Comparison, a: Sign, b: Sign) -> List<Order> {
+  match comparison {
+    :higher => [Order { high: b, low: a, gap: 0 }]
+    :lower => [Order { high: a, low: b, gap: 0 }]
+    else => [Order { high: a, low: b, gap: 1 }, Order { high: b, low: a, gap: 1 }]
+  }
 }
