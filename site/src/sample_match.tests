@@ -1,4 +1,4 @@
-// The page tests all play the match that seed 1 deals, and work out their answers from this key.
+// Most page tests play the match that seed 1 deals, and work out their answers from this key.
 //
 //            1      2      3     4      5     6       7      8      9
 //     Wedge  Mill   Tent   Rake  Cross  Tree  Bolt    Gate   Flag   Bow
@@ -13,15 +13,17 @@ import json
 import test_tabs { BrowserTab, open_tab }
 import ./cipher { Sign, deck }
 import ./deals { Deal }
-import ./game { Phase }
+import ./game { Game, Phase }
 import ./samples { game_at }
 import ./signs { nickname }
 
 pub fn open_at(deal: Deal, phase: Phase) -> BrowserTab {
   tab = open_tab("/")
-  tab.store(:local, "match", json.encode(game_at(1, deal, phase)))
+  show(tab, game_at(1, deal, phase))
   tab
 }
+
+pub fn show(tab: BrowserTab, game: Game) { tab.store(:local, "match", json.encode(game)) }
 
 pub fn sign_named(name: Str) -> Sign {
   deck.first_where(sign => nickname(sign) == name) else panic("no sign has that name")

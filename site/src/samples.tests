@@ -2,7 +2,7 @@
 import random
 import ./cipher { Cipher, Sign, Value }
 import ./evidence { Clue, Round, judge }
-import ./deals { Deal }
+import ./deals { Deal, rounds_in }
 import ./game { Game, Phase }
 import ./seats { BySeat }
 
@@ -39,4 +39,22 @@ pub fn game_at(seed: u32, deal: Deal, phase: Phase) -> Game {
   while game.deal != deal or game.phase != phase { step(edit game) }
 
   game
+}
+
+// Each state of a match in which the player moves at random, from the first deal to the inscription.
+pub fn random_match(seed: u32) -> List<Game> {
+  var rng = random.new(seed), game = Game(seed), states: List<Game> = [game]
+  while game.phase != :revealed {
+    cards = game.your_hand().filter(sign => game.can_translate(sign) or game.can_play(sign))
+    match game.phase {
+      :translating => game.translate(cards[rng.below(cards.size)])
+      :wagering => game.wager(rng.between(0, rounds_in(game.deal)))
+      :playing => game.play(cards[rng.below(cards.size)])
+      else => step(edit game)
+    }
+
+    states.push(game)
+  }
+
+  states
 }
