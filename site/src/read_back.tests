@@ -10,7 +10,7 @@ import ./sample_match { show }
 import ./samples { random_match }
 import ./seats { Seat }
 import ./signs { nickname }
-import ./wording { listed, values_in_full }
+import ./wording { final_verdict, listed, values_in_full }
 
 with test_tabs
 
@@ -124,4 +124,162 @@ fn expected_lines(game: Game, possible: [List<Value>], xs: [Text]) -> List<Text>
   }
 
   lines.values()
+}
+
+test "each sign hangs on its own thread, midway along its beads" {
+  set_time_limit(240s)
+  tab = open_tab("/")
+  for game in random_match(u32(each(30..33))).filter(state => state.phase == :scored) {
+    show(tab, game)
+    for sign in deck {
+      path = attribute(tab, css(".thread[data-sign='{sign}'] path"), "d")
+      [x, foot, _, top] = numbers_in(path) else panic("a thread has two ends")
+      style = attribute(tab, css(".token[data-sign='{sign}']"), "style")
+      expect numbers_in(style) == [x, (foot + top) / 2.0]
+    }
+  }
+}
+
+fn numbers_in(text: Str) -> List<F64> {
+  spaced = text.replace("M", " ").replace("L", " ").replace("px", " ")
+  spaced.words().list().filter_map(word => word.to_float())
+}
+
+test "a sign's entry and the marks in the chart are the notebook's comparisons" {
+  set_time_limit(240s)
+  tab = open_tab("/")
+  for move, game in random_match(u32(each(40..44))) {
+    show(tab, game)
+    (subject, notebook) = (deck[move % deck.size], Notebook(game.your_evidence()))
+    tab.press_in(css(".token[data-sign='{subject}']"), "enter")
+
+    values = notebook.possible_values(subject)
+    is_clue = game.your_evidence().clues.any(clue => clue.sign == subject)
+    source = if is_clue {
+      ", by your own translation"
+    } else if values.size == 1 {
+      ", by deduction"
+    } else {
+      ""
+    }
+
+    expect tab.texts(css(".entry p"))
+      == ["{nickname(subject)} is worth {values_in_full(values)}{source}."]
+
+    var headings = List<Text>(), lists = List<Text>()
+    for (standing, mark, title) in [
+      (Comparison.higher, "▲", "Worth more"),
+      (:equal, "=", "The same"),
+      (:lower, "▼", "Worth less"),
+    ] {
+      signs = deck.filter(sign => sign != subject and notebook.compare(sign, subject) == standing)
+      headings.push("{mark}{title}")
+      lists.push(if signs.is_empty() { "none known" } else { names(signs).join(", ") })
+      expect tab.count(css(".token .mark", text: mark)) == signs.size
+      for sign in signs {
+        expect tab.texts(css(".token[data-sign='{sign}'] .mark")) == [mark]
+      }
+    }
+
+    expect (tab.texts(css(".entry dt")), tab.texts(css(".entry dd"))) == (headings, lists)
+  }
+}
+
+test "each round says just what it added to the notebook" {
+  set_time_limit(240s)
+  tab = open_tab("/")
+  var kinds = Set<Text>()
+
+  // A breakthrough is rare, and the last of these matches has one.
+  for seed in [50, 51, 52, 53, 56] {
+    states = random_match(u32(seed))
+    for move, game in states {
+      if game.phase != :judged { continue }
+      show(tab, game)
+      (was, now) = (possible_in(states[move - 1]), possible_in(game))
+      (kind, sentence) = expected_findings(was, now)
+      kinds.add(kind)
+      expect tab.texts(css(".prompt p")) == [sentence]
+      expect tab.texts(css(".deciphered"))
+        == ["{now.count(values => values.size == 1)} of 27 signs deciphered"]
+
+      // A value that has been ruled out never comes back.
+      expect deck.all(sign => now[sign].all(value => was[sign].has(value)))
+    }
+  }
+
+  expect kinds.size == 4
+}
+
+fn expected_findings(was: [List<Value>], now: [List<Value>]) -> (Text, Text) {
+  solved = deck.filter(sign => now[sign].size == 1 and was[sign] != now[sign])
+  readings = solved.map(sign => "{nickname(sign)} is {now[sign][0]}")
+  lost = was.flatten().size - now.flatten().size
+  match solved.size {
+    0 if lost == 0 => ("nothing", "Your notebook rules out no more values.")
+    0 => (
+      "narrowed",
+      "Your notebook rules out {lost} more {if lost == 1 { "value" } else { "values" }}.",
+    )
+    1..=3 => ("named", "Deciphered: {listed(readings, "and")}!")
+    else => ("counted", "A breakthrough: {solved.size} signs deciphered!")
+  }
+}
+
+test "the inscription has the match's key, and gilds just the signs that were deciphered" {
+  set_time_limit(240s)
+  tab = open_tab("/")
+  for seed in 60..72 {
+    game = random_match(u32(seed)).last() else panic("a match has an end")
+    key = game.inscription() else panic("the match is over")
+    show(tab, game)
+    (carved, possible) = (deck.sorted_by(sign => key.value(sign)), possible_in(game))
+    gilded = carved.filter(sign => possible[sign] == [key.value(sign)])
+    expect tab.texts(css(".carving text")) == names(carved)
+    expect tab.texts(css(".gilded text")) == names(gilded)
+    expect tab.is_visible("The {gilded.size} signs that you deciphered are gilded.")
+  }
+}
+
+test "the table has the lead, the wins and the scores that a referee would count from the key" {
+  set_time_limit(240s)
+  tab = open_tab("/")
+  states = random_match(u32(each(80..84)))
+  key = states[states.size - 1].inscription() else panic("the match is over")
+  var wins = [0; 3], scores = [0; 3], leader = Seat.okoro
+  for game in states[..states.size - 1] {
+    show(tab, game)
+    wagers = Seat.all.filter_map(seat => game.wager_of(seat, game.deal))
+    if wagers.is_empty() { wins = [0; 3] }
+    if game.judged_round() is some(round) {
+      values = Seat.all.map(seat => key.value(round.cards.at(seat)))
+      winners = Seat.all.filter(seat => values[Int(seat)] == values.max())
+      for seat in winners { wins[Int(seat)] += 1 }
+
+      leader = winners.min_by(seat => (Int(seat) - Int(leader) + 3) % 3) else panic("somebody won")
+      expect_just(tab, ".spot .highest", winners.map(seat => ".place.{seat.name} .highest"))
+    }
+
+    if game.phase == :playing {
+      expect tab.count(css(".face-down")) == [2, 0, 1][Int(leader)]
+    }
+
+    if game.phase == :scored {
+      for seat in 0..3 {
+        scores[seat] += wins[seat] + ([10, 3].get((wins[seat] - wagers[seat]).abs()) else 0)
+      }
+    }
+
+    stakes = left_to_right.map(
+      seat => wagers.get(Int(seat)).map(wager => "Won {wins[Int(seat)]}, wagered {wager}")
+        else "No wager yet"
+    )
+    expect tab.texts(css(".stake")) == stakes
+    expect tab.texts(css(".score"))
+      == left_to_right.map(seat => scores[Int(seat)].with_noun("point", "points"))
+  }
+
+  show(tab, states[states.size - 1])
+  expect tab.texts(css(".total")) == scores.map(score => "{score}")
+  expect tab.is_visible(final_verdict(Seat.all.filter(seat => scores[Int(seat)] == scores.max())))
 }
