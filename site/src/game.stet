@@ -340,6 +340,39 @@ fn Game.outlook(self, seat: Seat) -> Outlook {
 
 // ---- What the player may see ----
 
+// Two unfinished matches that differ only in their secrets: the cipher, the rivals' hands and
+// clues, and the seed that the later deals come from.
+pub spec fn differ_only_in_secrets(a: Game, b: Game) -> Bool {
+  a.phase != :revealed
+    and (a.phase, a.deal, a.leader) == (b.phase, b.deal, b.leader)
+    and a.rounds == b.rounds
+    and a.wagers == b.wagers
+    and a.hands.you == b.hands.you
+    and a.clues.you == b.clues.you
+}
+
+// Whatever the page asks of two such matches, it gets the same answer, apart from which card a
+// rival has chosen to show. A public method that's added to Game needs a line here.
+pub proof fn secrets_stay_hidden(a: Game, b: Game, seat: Seat, sign: Sign, deal: Deal) {
+  require differ_only_in_secrets(a, b)
+
+  claim a.your_hand() == b.your_hand() and a.your_evidence() == b.your_evidence()
+  claim a.can_translate(sign) == b.can_translate(sign) and a.can_play(sign) == b.can_play(sign)
+  claim a.judged_round() == b.judged_round() and a.rounds_left() == b.rounds_left()
+  claim a.inscription() is none and b.inscription() is none
+  claim (a.face_up(seat) is none) == (b.face_up(seat) is none)
+  claim if a.phase != :playing { a.face_up(seat) == b.face_up(seat) }
+  claim if every other: Seat { a.face_up(other) == b.face_up(other) } {
+    a.face_up_cards() == b.face_up_cards()
+  }
+
+  claim a.wager_of(seat, deal) == b.wager_of(seat, deal)
+  claim a.wins_of(seat, deal) == b.wins_of(seat, deal)
+  claim if a.wager_of(seat, deal) is not none { a.points_of(seat, deal) == b.points_of(seat, deal) }
+  claim a.scored_deals() == b.scored_deals() and a.score_of(seat) == b.score_of(seat)
+  claim a.front_runners() == b.front_runners()
+}
+
 // Only a proof can call this.
 pub spec fn Game.secret(self) -> Cipher { @cipher }
 

@@ -1,5 +1,5 @@
 // The rivals' table talk. It depends only on what everyone can see, so it gives nothing away.
-import ./game { Game }
+import ./game { Game, differ_only_in_secrets }
 import ./seats { Seat }
 
 pub type Mood = calm | pleased | vexed
@@ -32,4 +32,11 @@ pub fn reaction(game: Game, seat: Seat) -> Reaction? {
 
   if needed == game.rounds_left() + 1 { return :costly_loss }
   if needed == 0 and game.rounds_left() == 0 { :safe_loss } else { none }
+}
+
+// A rival's face and remark both come from its reaction.
+pub proof fn reactions_give_nothing_away(a: Game, b: Game, seat: Seat) {
+  require differ_only_in_secrets(a, b)
+
+  claim reaction(a, seat) == reaction(b, seat)
 }

@@ -41,7 +41,8 @@ pub fn game_at(seed: u32, deal: Deal, phase: Phase) -> Game {
   game
 }
 
-// Each state of a match in which the player moves at random, from the first deal to the inscription.
+// Each state of a match in which the player moves at random, from the first deal to the
+// inscription.
 pub fn random_match(seed: u32) -> List<Game> {
   var rng = random.new(seed), game = Game(seed), states: List<Game> = [game]
   while game.phase != :revealed {

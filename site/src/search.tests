@@ -40,7 +40,8 @@ pub fn find_key(evidence: Evidence, extra: [Order], edit rng: Rng) -> Cipher? {
 fn solve(start: Options, orders: [Order], edit dead_ends: [Int; 27], edit rng: Rng) -> Options? {
   options = try pruned(start, orders)
   open = deck.filter(sign => options[sign].count_ones() > 1)
-  chosen = open.max_by(sign => 100 * dead_ends[sign] / options[sign].count_ones()) else return options
+  chosen =
+    open.max_by(sign => 100 * dead_ends[sign] / options[sign].count_ones()) else return options
   first = rng.below(9)
   for turn in 0..9 {
     var guess = copy options
