@@ -65,12 +65,15 @@ fn picked_up(pile: [Sign]) -> List<Sign> {
 pub fn after_playing(hands: BySeat<List<Sign>>, cards: BySeat<Sign>) -> BySeat<List<Sign>> {
   proved require every sign: Sign { times_held(hands, sign) <= 1 }
   proved require every seat: Seat { hands.at(seat).has(cards.at(seat)) }
+  claim every seat: Seat {
+    result.at(seat) == hands.at(seat).filter(held => held != cards.at(seat))
+  }
+
   claim every seat: Seat { result.at(seat).size == hands.at(seat).size - 1 }
   claim every sign: Sign {
     times_held(result, sign) == times_held(hands, sign) - times_among(cards, sign)
   }
 
-  prove every seat: Seat { times_held(hands, cards.at(seat)) <= 1 }
   by_seat(seat => without_card(hands.at(seat), cards.at(seat)))
 }
 
