@@ -75,8 +75,10 @@ fn times_played(rounds: [Round], sign: Sign) -> Int {
 }
 
 pub fn Game.new(seed: u32) -> Game {
+  claim terminates
   claim never panics
   claim result.deal == 1 and result.phase == :translating and result.leader == :okoro
+  claim result.hands == deal_hands(seed, 1)
 
   var rng = random.stream(seed, 0)
   secret = Cipher.shuffled(edit rng)
@@ -126,7 +128,8 @@ pub fn Game.translate(edit self, yours: Sign) {
   }
 
   claim if old @can_translate(yours) {
-    identical(self, Game { ..old self, clues: @clues, phase: :wagering })
+    @clues.you.last()?.sign == yours
+      and identical(self, Game { ..old self, clues: @clues, phase: :wagering })
   }
 
   if not @can_translate(yours) { return }
@@ -148,7 +151,8 @@ pub fn Game.wager(edit self, yours: Size) {
   }
 
   claim if old @can_wager(yours) {
-    identical(self, Game { ..old self, wagers: @wagers, phase: :playing })
+    @wager_of(:you, @deal) == yours
+      and identical(self, Game { ..old self, wagers: @wagers, phase: :playing })
   }
 
   if not @can_wager(yours) { return }
@@ -197,7 +201,8 @@ pub fn Game.play(edit self, yours: Sign) {
   }
 
   claim if old @can_play(yours) {
-    identical(self, Game { ..old self, hands: @hands, rounds: @rounds, phase: :judged })
+    @rounds[old @rounds.size].cards.you == yours
+      and identical(self, Game { ..old self, hands: @hands, rounds: @rounds, phase: :judged })
   }
 
   if not @can_play(yours) { return }
@@ -230,6 +235,7 @@ pub fn Game.gather(edit self) {
 
 // Goes on to the next deal, or after the last one, to the inscription.
 pub fn Game.close_deal(edit self) {
+  claim terminates
   claim never panics
   claim if old @phase != :scored {
     identical(self, old self)
@@ -237,6 +243,7 @@ pub fn Game.close_deal(edit self) {
     identical(self, Game { ..old self, phase: :revealed })
   } else {
     @deal == (old @deal) + 1
+      and @hands == deal_hands(@seed, @deal)
       and identical(self, Game { ..old self, deal: @deal, hands: @hands, phase: :translating })
   }
 
