@@ -118,6 +118,12 @@ test "a match that's saved after any move reads back" {
   }
 }
 
+const first_version: Str = embed "golden/first_version.json"
+
+test "a match that the page's first version saved still loads, as the same match" {
+  expect json.try_decode<Game>(first_version) == game_at(1, 2, :judged)
+}
+
 test "after a tie, the lead goes to the winner who played first" {
   // Okoro and Vance tie in this round.
   leader = each(Seat.okoro, Seat.vance)
