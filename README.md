@@ -17,6 +17,8 @@ Each scholar arrives knowing one sign of each script. Then, in each deal:
 3. **Play** any card each round. The winner leads the next.
 4. **Score** a point for each win, plus 10 for an exact wager or 3 for one that's off by one.
 
+The most points wins the match, and equal scores share it.
+
 Point at a sign, or tap it in the notebook, to see what's known to be above and below it. The match is kept in the browser, so a reload doesn't lose it.
 
 Two things that the brief left open were decided like this:
@@ -26,20 +28,39 @@ Two things that the brief left open were decided like this:
 
 ## The rules that it keeps
 
-These are proved, for every call that returns. That no call panics or runs forever is only tested.
+### Proved
 
-- **Each script maps one-to-one onto the same nine values, for the whole match.** No move changes that key, and every clue and every verdict is true of it. A card is called highest just when no other in its round is worth more. (cipher.stet, evidence.stet, game.stet)
-- **The notebook states only what follows from your clues and the completed rounds.** Each comparison that it makes is true under every key that fits that evidence, and it never rules out a value that such a key gives. (notebook.stet, bounds.stet)
-- **The word under a card is as sure as the notebook.** "Loses" means that a face-up card is higher. "Top so far" means that none is, and "wins" also means that both are face up or that yours is a 9. (forecast.stet)
-- **Rivals can't peek.** Given the same hand, clues, wager and completed rounds, a rival makes the same translation, wager and play, whatever the key, the other hands, the other clues and your move may be. (game.stet)
-- **The inscription is given out only after the last round.** (game.stet)
+No proof covers a view, so each stops at the values that the page is given to draw.
 
-These are only tested:
+The match (game.stet, with cipher, evidence, deals, scoring and rival):
 
-- That the notebook says enough, since a silent one would pass the proof. The tests check that it keeps every clue and verdict of whole matches, and that it matches an exhaustive search on four signs. It can miss a deduction that would take a long search.
-- Shuffling, dealing, who leads, scoring, how well the rivals play, and that the card a rival shows is the one it plays.
-- All that the page draws, including the chart's beads and lines, and the code that passes the notebook's answers to it. The page tests read those back from one known match.
-- Saving, two tabs, damaged saves, the keyboard, double clicks and small screens.
+- **Each script maps one-to-one onto the same nine values, for the whole match.** No move changes that key, and every clue and every verdict is true of it. A card is called highest just when no other in its round is worth more.
+- **Hands and wagers are legal.** A hand has a card for each round that's left, and two more. No card is held twice, or held after it's been played in that deal. No wager is for more rounds than its deal has. That the shuffles are fair isn't proved.
+- **No move rewrites a clue, a wager or a completed round.** Clearing the table and closing a deal add none either. Each scholar translates a card of their own hand that they have no clue for, and plays one of their own. Your translation, wager and card are the ones that you chose.
+- **A card that a rival shows is the one that it plays,** whatever you answer. Until you play, just the cards ahead of yours are shown.
+- **Wins, points, totals, the lead and the match's winners** are as "How to play" says.
+- **Rivals can't peek.** Given the same hand, clues, wager and completed rounds, a rival makes the same translation, wager and play, whatever the key, the other hands, the other clues and your move may be.
+- **You can't peek either.** The inscription is given out only after the last round. Until then, the key and the rivals' hands and clues reach the page only through your clues, the verdicts, and the rivals' wagers and cards. Their remarks and moods add nothing. This proof lists Game's public methods by name, so it wouldn't cover a new one, or a view that read the save.
+- **You always have a move, and each move ends without a panic.** That leaves out running out of memory or stack.
+
+The notebook (notebook.stet, with bounds, readings, chart_layout, findings, forecast and wording):
+
+- **It states only what follows from your clues and the completed rounds.** Each comparison that it makes is true under every key that fits that evidence, and it never rules out a value that such a key gives.
+- **So does what you read of it:** the text of a card's label, the signs that an entry lists as higher, equal or lower, which signs count as deciphered and are gilded, and the signs and values of "Deciphered: …". Putting those in sentences is only tested.
+- **So does the chart.** A thread spans its sign's value, an arrow runs to a lower sign, and an arch joins equal ones. Each verdict has its line, unless the threads show it, and then an old line is rubbed out. Where they're drawn is only tested.
+- **The word under a card is as sure as the notebook.** A card that's marked "wins" does win its round, and one that's marked "loses" doesn't. "Top so far" means that no face-up card is higher.
+
+### Checked as a saved match is loaded
+
+A save gives a new match if its key isn't one-to-one, a clue or a verdict is false, a hand or a wager isn't legal, or it has the wrong number of clues, wagers or rounds. The proofs cover any save that passes. One that's been edited into another legal position, as by changing the leader or swapping two hands, does pass.
+
+### Only tested
+
+- **That the notebook says enough,** since a silent one would pass the proofs. It keeps every clue and verdict, but it doesn't search, so it misses a little. Before each play of 80 matches, an exact search finds 61,428 comparisons for the cards in your hand, and the notebook misses 296. It also misses 71 of the 38,971 values that could be ruled out for them. The test fails if it misses more. (notebook.tests)
+- **All that the page draws.** Labels, forecasts, beads, lines, entries, findings, gilding and scores are each read back in three to twelve matches that are played at random (read_back.tests), and in one known match against answers that were worked out by hand.
+- **That the page shows no secret.** After each move of three matches, its words are the same when the key and the rivals' hands and clues are drawn afresh. Its classes, styles and shapes are compared at two points of another. (secrets.tests)
+- Shuffling, how well the rivals play, and that drawing the page never panics.
+- Saving, two tabs, the keyboard, double clicks and small screens.
 
 The saved match has the key in it, so you could cheat with the browser's developer tools.
 
@@ -50,7 +71,7 @@ It's all in site/src. A view's styles are in the .css file of the same name.
 | Part | Files |
 |-|-|
 | The rules | cipher, seats, evidence, deals, scoring, game |
-| Reasoning | bounds, notebook, forecast, findings, rival |
+| Reasoning | bounds, notebook, readings, forecast, findings, rival |
 | State | session, study |
 | The table | app, card_table, company, prompt, hand, cards, help |
 | The notebook | notebook_page, chart, chart_layout, entry, round_log |
