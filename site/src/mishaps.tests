@@ -2,7 +2,7 @@
 import json
 import test_tabs { css, open_blank_tab, open_tab, wait }
 import ./game { Phase }
-import ./sample_match { open_at }
+import ./sample_match { open_at, show }
 import ./samples { game_at }
 
 with test_tabs
@@ -52,6 +52,28 @@ test "a tab that has fallen behind can't play into a round that's over" {
   tab.store(:local, "match", json.encode(game_at(1, 1, :judged)), is_heard: false)
   tab.click("Play Dart, worth 5")
   expect tab.texts(css(".hand .nickname")) == ["Tree", "Wave", "Reed", "Jar", "Dart"]
+}
+
+test "a tab that has fallen behind can't wager on a hand that it hasn't shown" {
+  tab = open_at(1, :wagering)
+  tab.store(:local, "match", json.encode(game_at(1, 3, :wagering)), is_heard: false)
+  tab.click("Wager 4")
+  expect tab.texts(css(".progress, .you .stake")) == ["Deal 3 of 4", "No wager yet"]
+}
+
+test "a tab that still shows an old ending can't erase the next match" {
+  tab = open_at(4, :revealed)
+  tab.store(:local, "match", json.encode(game_at(2, 3, :wagering)), is_heard: false)
+  tab.click("Dig up another deck")
+  expect tab.texts(css(".progress")) == ["Deal 3 of 4"]
+}
+
+test "a yes doesn't abandon a match that another tab began after the question" {
+  tab = open_at(2, :wagering)
+  tab.click("New match")
+  show(tab, game_at(2, 3, :wagering))
+  tab.click("Abandon it")
+  expect tab.texts(css(".progress")) == ["Deal 3 of 4"]
 }
 
 test "a damaged save gives a new match" {
