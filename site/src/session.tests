@@ -1,0 +1,62 @@
+// What each button may do to the saved match.
+import json
+import test_tabs { BrowserTab, css, open_tab, wait }
+import ./game { Phase }
+import ./sample_match { show }
+import ./samples { game_at, step }
+
+with test_tabs
+
+// Each button that makes a move or starts a match.
+fn buttons(tab: BrowserTab) -> List<Text> {
+  var found: List<Text> = ["New match"]
+  for kind in [".hand .ready", "main .primary", ".wagers button"] {
+    for text in tab.texts(css(kind)) { found.push(css(kind, text: text)) }
+  }
+
+  found
+}
+
+// Presses a button, and says yes if that brings a question.
+fn press(tab: BrowserTab, button: Str) {
+  wait(1s)
+  tab.click(button)
+  if tab.is_visible("Abandon it") { tab.click("Abandon it") }
+}
+
+test "a button changes the saved match just when that's the one shown, and else the tab catches up" {
+  set_time_limit(240s)
+  phase = Phase.all[each(0..Phase.all.size)]
+  shown = game_at(1, if phase == :revealed { 4 } else { 1 }, phase)
+  tab = open_tab("/")
+  show(tab, shown)
+  for button in buttons(tab) {
+    show(tab, shown)
+    press(tab, button)
+    expect tab.stored(:local, "match") != json.encode(shown)
+  }
+
+  for newer in [same_phase_again(shown), game_at(2, shown.deal, phase), game_at(2, 3, :playing)] {
+    show(tab, newer)
+    caught_up = tab.texts(css("main"))
+    show(tab, shown)
+    for button in buttons(tab) {
+      show(tab, shown)
+      tab.store(:local, "match", json.encode(newer), is_heard: false)
+      press(tab, button)
+      expect tab.stored(:local, "match") == json.encode(newer)
+      tab.hover(css("h1"))
+      expect tab.texts(css("main")) == caught_up
+    }
+  }
+}
+
+// The next point at which the same buttons are on the table. After the end, that's a new match.
+fn same_phase_again(game: Game) -> Game {
+  if game.phase == :revealed { return Game(2) }
+  var later = copy game
+  step(edit later)
+  while later.phase != game.phase { step(edit later) }
+
+  later
+}
