@@ -9,6 +9,9 @@ import ./results { Results }
 import ./session
 import ./stele { Stele }
 
+// No handler saves a match without checking that it replaces the one that the player saw.
+claim never uses Storage.set except [session.save_in_place_of]
+
 view Page() {
   <div class="page dark">
     <StylusMarks/>
@@ -48,7 +51,8 @@ view Masthead() {
 action ask_to_start_over() {
   skip if running
 
-  is_under_way = not session.current.rounds.is_empty() and session.current.phase != :revealed
+  seen = session.current
+  is_under_way = not seen.rounds.is_empty() and seen.phase != :revealed
   if is_under_way {
     detail = "The signs will get new values, and your notebook will start afresh."
     if not await dialog.confirm(
@@ -62,5 +66,5 @@ action ask_to_start_over() {
     }
   }
 
-  session.start_over()
+  session.start_over(seen)
 }

@@ -15,7 +15,9 @@ pub view Results() {
   <section class="results" aria-label="Results">
     <header>
       <h2>{final_verdict(session.current.front_runners())}</h2>
-      <button class="primary" on.click={session.start_over()}>"Dig up another deck"</button>
+      <button class="primary" on.click={session.start_over(session.current)}>
+        "Dig up another deck"
+      </button>
     </header>
     <ScoreSheet game={session.current}/>
   </section>

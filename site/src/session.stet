@@ -19,9 +19,22 @@ pub live face_up = @current.face_up_cards()
 
 fn random_game() -> Game { Game(u32(Random.below(1 << 32))) }
 
-pub fn translate(sign: Sign) { @saved.change(it => it.translate(sign)) }
-pub fn wager(wins: Size) { @saved.change(it => it.wager(wins)) }
-pub fn play(sign: Sign) { @saved.change(it => it.play(sign)) }
-pub fn gather() { @saved.change(it => it.gather()) }
-pub fn close_deal() { @saved.change(it => it.close_deal()) }
-pub fn start_over() { @saved.set(random_game()) }
+pub fn translate(sign: Sign) { make_move(game => game.translate(sign)) }
+pub fn wager(wins: Size) { make_move(game => game.wager(wins)) }
+pub fn play(sign: Sign) { make_move(game => game.play(sign)) }
+pub fn gather() { make_move(game => game.gather()) }
+pub fn close_deal() { make_move(game => game.close_deal()) }
+
+// `seen` is the match that the player chose to leave.
+pub fn start_over(seen: Game) { save_in_place_of(seen, random_game()) }
+
+fn make_move(move: fn(edit Game)) {
+  var next = copy @current
+  move(edit next)
+  save_in_place_of(@current, next)
+}
+
+// Another tab may have played on since this one showed `seen`. Then this one only catches up.
+fn save_in_place_of(seen: Game, next: Game) {
+  @saved.change(it => if it == seen { it = copy next })
+}
