@@ -138,6 +138,12 @@ test "a match that's under way is abandoned only after a yes" {
   expect tab.is_visible("Deal 1 of 4") and tab.is_visible("3 of 27 signs deciphered")
 }
 
+test "a translation and a wager aren't thrown away without a question" {
+  tab = open_at(1, :playing)
+  tab.click("New match")
+  expect tab.is_visible("Abandon this match?")
+}
+
 test "a win beyond a wager is marked, and regretted" {
   tab = open_at(1, :judged)
   expect tab.texts(css(".okoro .remark")) == ["Just as my notes predicted."]
