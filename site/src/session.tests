@@ -3,7 +3,7 @@ import json
 import test_tabs { BrowserTab, css, open_tab, wait }
 import ./game { Phase }
 import ./sample_match { show }
-import ./samples { game_at, step }
+import ./samples { game_at, random_match, step }
 
 with test_tabs
 
@@ -59,4 +59,19 @@ fn same_phase_again(game: Game) -> Game {
   while later.phase != game.phase { step(edit later) }
 
   later
+}
+
+test "from the first move until the inscription, a match is only left after a yes" {
+  set_time_limit(240s)
+  tab = open_tab("/")
+  states = random_match(100)
+  for move, game in states {
+    show(tab, game)
+    wait(1s)
+    tab.click("New match")
+    is_under_way = 0 < move < states.size - 1
+    expect tab.is_visible("Abandon this match?") == is_under_way
+    if is_under_way { tab.click("Keep playing") }
+    expect (tab.stored(:local, "match") == json.encode(game)) == is_under_way
+  }
 }
