@@ -52,8 +52,8 @@ action ask_to_start_over() {
   skip if running
 
   seen = session.current
-  is_under_way = not seen.rounds.is_empty() and seen.phase != :revealed
-  if is_under_way {
+  has_begun = seen.deal > 1 or seen.phase != :translating
+  if has_begun and seen.phase != :revealed {
     detail = "The signs will get new values, and your notebook will start afresh."
     if not await dialog.confirm(
       "Abandon this match?",
