@@ -76,6 +76,22 @@ test "a yes doesn't abandon a match that another tab began after the question" {
   expect tab.texts(css(".progress")) == ["Deal 3 of 4"]
 }
 
+test "a reload before the first move keeps the hand" {
+  tab = open_tab("/")
+  hand = tab.texts(css(".hand button"))
+  tab.reload()
+  expect tab.texts(css(".hand button")) == hand
+}
+
+test "a save that's erased doesn't bring back a deck that the player has seen" {
+  tab = open_tab("/")
+  hand = tab.texts(css(".hand button"))
+  tab.click(css(".hand button", showing: tab.texts(css(".hand .ready .nickname"))[0]))
+  tab.store(:local, "match", none)
+  expect tab.is_visible("Choose one of your cards to translate.")
+  expect tab.texts(css(".hand button")) != hand
+}
+
 test "a damaged save gives a new match" {
   tab = open_at(2, :playing)
   tab.store(:local, "match", `{"deal":2}`)
