@@ -1,6 +1,6 @@
-// What each button may do to the saved match.
+// How the match that's shown and the one that's saved are kept the same.
 import json
-import test_tabs { BrowserTab, css, open_tab, wait }
+import test_tabs { BrowserTab, css, open_blank_tab, open_tab, wait }
 import ./game { Phase }
 import ./sample_match { show }
 import ./samples { game_at, random_match, step }
@@ -74,4 +74,36 @@ test "from the first move until the inscription, a match is only left after a ye
     if is_under_way { tab.click("Keep playing") }
     expect (tab.stored(:local, "match") == json.encode(game)) == is_under_way
   }
+}
+
+test "each match that's dealt is a new one, and is the same in another tab and after a reload" {
+  set_time_limit(240s)
+  tab = open_tab("/")
+  var seen = Set<List<Text>>()
+  for erases_save in [each(false, true), each(false, true), true] {
+    dealt = tab.texts(css("main"))
+    expect not seen.has(dealt)
+    seen.add(dealt)
+
+    other = open_tab("/")
+    expect other.texts(css("main")) == dealt
+    other.close()
+    if erases_save { tab.store(:local, "match", none) } else { press(tab, "New match") }
+  }
+
+  last = tab.texts(css("main"))
+  tab.reload()
+  expect tab.texts(css("main")) == last and not seen.has(last)
+}
+
+// It may be a newer version's, which that version could still read.
+test "a save that can't be read is left alone until the player moves" {
+  tab = open_blank_tab()
+  tab.store(:local, "match", `{"deal":2}`)
+  tab.visit("/")
+  wait(1s)
+  expect tab.stored(:local, "match") == `{"deal":2}`
+  tab.click(css(".hand button", showing: tab.texts(css(".hand .ready .nickname"))[0]))
+  tab.reload()
+  expect tab.is_visible("Wager 0")
 }
