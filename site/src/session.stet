@@ -5,8 +5,9 @@ import ./game { Game }
 import ./notebook { Notebook }
 import ./readings { is_deciphered, possible_by_sign }
 
-var first_game = random_game()
-live saved = storage.slot("match", @first_game)
+// This is the match that's shown whenever there's no saved one to read.
+var spare_game = random_game()
+live saved = storage.slot("match", @spare_game)
 
 pub live current = @saved.value
 pub live evidence = @current.your_evidence()
@@ -18,6 +19,14 @@ pub live deciphered_count = @possible.count(values => is_deciphered(values))
 pub live face_up = @current.face_up_cards()
 
 fn random_game() -> Game { Game(u32(Random.below(1 << 32))) }
+
+// A match is saved as soon as it's dealt. But a save that can't be read may be a newer version's,
+// so that stays until the player moves.
+task save_spare_game {
+  run while @saved.found is none and not @saved.is_unreadable
+
+  save_in_place_of(@current, @current)
+}
 
 pub fn translate(sign: Sign) { make_move(game => game.translate(sign)) }
 pub fn wager(wins: Size) { make_move(game => game.wager(wins)) }
@@ -37,4 +46,7 @@ fn make_move(move: fn(edit Game)) {
 // Another tab may have played on since this one showed `seen`. Then this one only catches up.
 fn save_in_place_of(seen: Game, next: Game) {
   @saved.change(it => if it == seen { it = copy next })
+
+  // The player may have seen the spare one's deck, so it mustn't come back if the save is erased.
+  @spare_game = random_game()
 }

@@ -107,3 +107,16 @@ test "a save that can't be read is left alone until the player moves" {
   tab.reload()
   expect tab.is_visible("Wager 0")
 }
+
+test "a match that's never saved at all keeps its deck from move to move" {
+  tab = open_blank_tab()
+  tab.store(:local, "match", each(none, some(`{"deal":2}`)))
+  tab.set_storage_full(true)
+  tab.visit("/")
+  hand = tab.texts(css(".hand .nickname"))
+  tab.click(css(".hand button", showing: tab.texts(css(".hand .ready .nickname"))[0]))
+  tab.click("Wager 1")
+  tab.click(css(".hand button:first-child"))
+  expect tab.texts(css(".you .nickname, .hand .nickname")) == hand
+  expect tab.is_visible("Your changes couldn't be saved on this device.")
+}
