@@ -359,7 +359,8 @@ pub spec fn differ_only_in_secrets(a: Game, b: Game) -> Bool {
 }
 
 // Whatever the page asks of two such matches, it gets the same answer, apart from which card a
-// rival has chosen to show. A public method that's added to Game needs a line here.
+// rival has chosen to show. A view can't call a new method until package.stet lists it, so give
+// it a line here first.
 pub proof fn secrets_stay_hidden(a: Game, b: Game, seat: Seat, sign: Sign, deal: Deal) {
   require differ_only_in_secrets(a, b)
 
