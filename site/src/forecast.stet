@@ -22,6 +22,12 @@ pub fn forecast(notebook: Notebook, card: Sign, face_up: [Sign]) -> Forecast {
     if notebook.admits(cipher) and result == :wins { face_up.size == 2 or cipher.value(card) == 9 }
   }
 
+  claim every cipher: Cipher {
+    if notebook.admits(cipher) and result.label == "top so far" {
+      every other in face_up { cipher.value(other) <= cipher.value(card) }
+    }
+  }
+
   if notebook.possible_values(card) == [script_size] { return :wins }
   if face_up.any(other => notebook.rules_out(at_least(card, other))) { return :loses }
 
@@ -63,5 +69,5 @@ pub fn forecast_comes_true(edit game: Game, card: Sign) -> Bool {
   prove round.fits(cipher) and round.cards.you == card
   prove okoros is none or okoros == round.cards.okoro
   prove vances is none or vances == round.cards.vance
-  if round.is_highest.you { word != :loses } else { word != :wins }
+  if round.is_highest.you { word.label != "loses" } else { word.label != "wins" }
 }
