@@ -2,7 +2,7 @@
 // A move that's out of turn changes nothing, so a click that comes twice does no harm.
 import json { Json }
 import random { Rng }
-import ./cipher { Cipher, Script, Sign, deck_size, script_size }
+import ./cipher { Cipher, Script, Sign, deck_size, script_of, script_size }
 import ./deals {
   Deal, after_playing, deal_count, deal_hands, has_no_repeats, rounds_before, rounds_in,
   spare_cards, times_among, times_held,
@@ -79,6 +79,9 @@ pub fn Game.new(seed: u32) -> Game {
   claim never panics
   claim result.deal == 1 and result.phase == :translating and result.leader == :okoro
   claim result.hands == deal_hands(seed, 1)
+  claim every seat: Seat {
+    every index, script in Script.all { script_of(result.clues.at(seat)[index].sign) == script }
+  }
 
   var rng = random.stream(seed, 0)
   secret = Cipher.shuffled(edit rng)

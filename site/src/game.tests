@@ -1,5 +1,5 @@
 import json
-import ./cipher { deck }
+import ./cipher { all_values, deck }
 import ./notebook { Notebook }
 import ./samples { game_at, step }
 
@@ -15,6 +15,28 @@ test "a match is 22 rounds, in which each scholar plays different cards from the
       cards = rounds.map(round => round.cards.at(seat))
       expect deal_hands(seed, deal).at(seat).count(sign => not cards.has(sign)) == 2
     }
+  }
+}
+
+// The key, the clues and the hands all come from one seed. Each limit is over four standard
+// deviations from the average.
+test "the first deal favors no scholar, sign or value, and each scholar's clues are their own" {
+  games = List.filled_by(900, seed => Game(u32(seed)))
+  for seat in Seat.all {
+    held = games.flat_map(game => game.hands.at(seat))
+    for sign in deck { expect 145 <= held.count(card => card == sign) <= 255 }
+
+    worths = games.flat_map(game => game.hands.at(seat).map(card => game.cipher.value(card)))
+    told = games.flat_map(game => game.clues.at(seat).map(clue => clue.value))
+    for value in all_values {
+      expect 510 <= worths.count(worth => worth == value) <= 690
+      expect 230 <= told.count(worth => worth == value) <= 370
+    }
+
+    // One clue in nine is also the next scholar's, by chance.
+    shared =
+      games.sum(game => game.clues.at(seat).count(clue => game.clues.at(seat.next).has(clue)))
+    expect 230 <= shared <= 370
   }
 }
 
