@@ -19,7 +19,7 @@ Each scholar arrives knowing one sign of each script. Then, in each deal:
 
 The most points wins the match, and equal scores share it.
 
-Point at a sign, or tap it in the notebook, to see what's known to be above and below it. The match is kept in the browser, so a reload doesn't lose it.
+Point at a sign, or tap it in the notebook, to see what's known to be above and below it. The match is kept in the browser from the moment it's dealt, so a reload doesn't lose it, and every tab shows the same one. If another tab has moved on unnoticed, a click only brings this one up to date. From your first move until the inscription, "New match" asks before it abandons anything. If another tab moves while it's asking, a yes does nothing.
 
 Two things that the brief left open were decided like this:
 
@@ -30,17 +30,17 @@ Two things that the brief left open were decided like this:
 
 ### Proved
 
-No proof covers a view, so each stops at the values that the page is given to draw.
+No proof covers a view, or what session.stet and study.stet hand to one. So each stops at the function that works out what to draw.
 
 The match (game.stet, with cipher, evidence, deals, scoring and rival):
 
-- **Each script maps one-to-one onto the same nine values, for the whole match.** No move changes that key, and every clue and every verdict is true of it. A card is called highest just when no other in its round is worth more.
+- **Each script maps one-to-one onto the same nine values, for the whole match.** No move changes that key, each scholar starts with a clue in each script, and every clue and every verdict is true of it. A card is called highest just when no other in its round is worth more.
 - **Hands and wagers are legal.** A hand has a card for each round that's left, and two more. No card is held twice, or held after it's been played in that deal. No wager is for more rounds than its deal has. That the shuffles are fair isn't proved.
 - **No move rewrites a clue, a wager or a completed round.** Clearing the table and closing a deal add none either. Each scholar translates a card of their own hand that they have no clue for, and plays one of their own. Your translation, wager and card are the ones that you chose.
 - **A card that a rival shows is the one that it plays,** whatever you answer. Until you play, just the cards ahead of yours are shown.
 - **Wins, points, totals, the lead and the match's winners** are as "How to play" says.
 - **Rivals can't peek.** Given the same hand, clues, wager and completed rounds, a rival makes the same translation, wager and play, whatever the key, the other hands, the other clues and your move may be.
-- **You can't peek either.** The inscription is given out only after the last round. Until then, the key and the rivals' hands and clues reach the page only through your clues, the verdicts, and the rivals' wagers and cards. Their remarks and moods add nothing. This proof lists Game's public methods by name, so it wouldn't cover a new one, or a view that read the save.
+- **You can't peek either.** The inscription is given out only after the last round. Until then, the key and the rivals' hands and clues reach the page only through your hand and clues, the verdicts, and the rivals' wagers and cards. Their remarks and moods add nothing. This proof lists Game's methods by name, and package.stet stops a view from calling any other, from reading the storage and from calling `json.encode`. Neither would notice a leak by way of session.stet or forecast.stet, or a field of Game that was made public.
 - **You always have a move, and each move ends without a panic.** That leaves out running out of memory or stack.
 
 The notebook (notebook.stet, with bounds, readings, chart_layout, findings, forecast and wording):
@@ -52,17 +52,18 @@ The notebook (notebook.stet, with bounds, readings, chart_layout, findings, fore
 
 ### Checked as a saved match is loaded
 
-A save gives a new match if its key isn't one-to-one, a clue or a verdict is false, a hand or a wager isn't legal, or it has the wrong number of clues, wagers or rounds. The proofs cover any save that passes. One that's been edited into another legal position, as by changing the leader or swapping two hands, does pass.
+A save gives a new match if its key isn't one-to-one, a clue or a verdict is false, a hand or a wager isn't legal, or it has the wrong number of clues, wagers or rounds. The page doesn't say that it has done so. The proofs cover any save that passes. But the match isn't replayed, so an edited save can pass even if no play could have led to it, as when the leader is changed, two hands are swapped, or an earlier deal has the same card twice.
 
 ### Only tested
 
-- **That the notebook says enough,** since a silent one would pass the proofs. It keeps every clue and verdict, but it doesn't search, so it misses a little. Before each play of 80 matches, an exact search finds 61,428 comparisons for the cards in your hand, and the notebook misses 296. It also misses 71 of the 38,971 values that could be ruled out for them. The test fails if it misses more. (notebook.tests)
+- **That the notebook says enough,** since a silent one would pass the proofs. It keeps every clue and verdict, but it doesn't search, so it misses a little. Before each play of 80 matches, an exact search finds 61,428 comparisons for the cards in your hand, and the notebook misses 296. It also misses 71 of the 38,971 values that could be ruled out for them. The test fails if it misses more. (notebook.tests) The word under a card also weighs the face-up cards one at a time, so a 2 is "unsure" against two Wedge cards that aren't 2s, though they can't both be 1s.
 - **All that the page draws.** Labels, forecasts, beads, lines, entries, findings, gilding and scores are each read back in three to twelve matches that are played at random (read_back.tests), and in one known match against answers that were worked out by hand.
-- **That the page shows no secret.** After each move of three matches, its words are the same when the key and the rivals' hands and clues are drawn afresh. Its classes, styles and shapes are compared at two points of another. (secrets.tests)
+- **That the page shows no secret.** After each move of three matches, its words are the same when the key and the rivals' hands and clues are drawn afresh. Six of its attributes, for classes, styles and shapes, are compared at two points of another. A leak in any other attribute would get past. (secrets.tests)
 - Shuffling, how well the rivals play, and that drawing the page never panics.
-- Saving, two tabs, the keyboard, double clicks and small screens.
+- Saving and two tabs. The compiler checks that every save goes through one function, and tests check that it replaces only the match that was shown. (session.tests)
+- The keyboard, double clicks and small screens.
 
-The saved match has the key in it, so you could cheat with the browser's developer tools.
+The saved match has the key in it, so you could cheat with the browser's developer tools. The key and the deals also come from one 32-bit seed, which a program could search for from your first hand and clues.
 
 ## The code
 
