@@ -8,6 +8,12 @@ It's a web page of HTML and SVG, written in Stet. Stet's pages are experimental,
     stet test           # runs the tests, some of them in Chromium
     stet prove          # proves the claims
 
+## Open questions for the owner
+
+- **Should the notebook say everything that follows?** It says nothing false, but it misses about one comparison in 200, and now and then a sign that could be deciphered or a card that's sure to win or lose. A search would find them all, but would be slower and need new proofs.
+- **Does it matter that a determined player can read the key?** It's in the saved match, which can also be edited. Only a server could hide it.
+- **Should the page say when a save can't be read?** Today it deals a new match without a word.
+
 ## How to play
 
 Each scholar arrives knowing one sign of each script. Then, in each deal:
