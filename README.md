@@ -40,7 +40,7 @@ No proof covers a view, or what session.stet and study.stet hand to one. So each
 
 The match (game.stet, with cipher, evidence, deals, scoring and rival):
 
-- **Each script maps one-to-one onto the same nine values, for the whole match.** No move changes that key, each scholar starts with a clue in each script, and every clue and every verdict is true of it. A card is called highest just when no other in its round is worth more.
+- **Each script maps one-to-one onto the same nine values, for the whole match.** No move changes that key, and every clue and every verdict is true of it. Each scholar starts with a clue in each script. A card is called highest just when no other in its round is worth more.
 - **Hands and wagers are legal.** A hand has a card for each round that's left, and two more. No card is held twice, or held after it's been played in that deal. No wager is for more rounds than its deal has. That the shuffles are fair isn't proved.
 - **No move rewrites a clue, a wager or a completed round.** Clearing the table and closing a deal add none either. Each scholar translates a card of their own hand that they have no clue for, and plays one of their own. Your translation, wager and card are the ones that you chose.
 - **A card that a rival shows is the one that it plays,** whatever you answer. Until you play, just the cards ahead of yours are shown.
