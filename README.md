@@ -1,6 +1,6 @@
 # Tricks in Three Scripts
 
-A trick-taking game with a deck that nobody can read. Its 27 cards are the values 1 to 9 in three invented scripts, and the page announces only which card was highest. You play four deals against two rivals, while your notebook draws the order as it becomes known. At the end, the whole inscription is revealed.
+A trick-taking game with a deck that nobody can read. Its 27 cards are the values 1 to 9 in three invented scripts, and the page announces only which card was highest. You play four deals against two rivals, while your notebook draws the order as it becomes known. At the end you stake a reading of the signs, and the whole inscription is revealed.
 
 It's a web page of HTML and SVG, written in Stet. Stet's pages are experimental, and this one has been tried only in Chromium.
 
@@ -8,11 +8,11 @@ It's a web page of HTML and SVG, written in Stet. Stet's pages are experimental,
     stet test           # runs the tests, some of them in Chromium
     stet prove          # proves the claims
 
-## Open questions for the owner
+## Limits
 
-- **Should the notebook say everything that follows?** It says nothing false, but it misses about one comparison in 200, and now and then a sign that could be deciphered or a card that's sure to win or lose. A search would find them all, but would be slower and need new proofs.
-- **Does it matter that a determined player can read the key?** It's in the saved match, which can also be edited. Only a server could hide it.
-- **Should the page say when a save can't be read?** Today it deals a new match without a word.
+- **The notebook doesn't search.** It says nothing false, but it misses about one comparison in 200, and now and then a sign that could be deciphered or a card that's sure to win or lose.
+- **A player who reads or edits the save isn't stopped.** The key is in the saved match, and only a server could hide it.
+- **A save that can't be read gets no notice.** The page deals a new match.
 
 ## How to play
 
@@ -23,11 +23,33 @@ Each scholar arrives knowing one sign of each script. Then, in each deal:
 3. **Play** any card each round. The winner leads the next.
 4. **Score** a point for each win, plus 10 for an exact wager or 3 for one that's off by one.
 
-The most points wins the match, and equal scores share it.
+After the last deal, each scholar seals a **reading**. The most points wins the match, and equal totals share it.
+
+A card that you've already deduced can still be translated, but it says that this would teach nothing.
 
 Point at a sign, or tap it in the notebook, to see what's known to be above and below it. The match is kept in the browser from the moment it's dealt, so a reload doesn't lose it, and every tab shows the same one. If another tab has moved on unnoticed, a click only brings this one up to date. From your first move until the inscription, "New match" asks before it abandons anything. If another tab moves while it's asking, a yes does nothing.
 
-Two things that the brief left open were decided like this:
+### Guesses
+
+Until you seal your reading, you can pencil in one value for any sign that isn't deciphered, change it or rub it out. Click or tap the sign in the chart, and choose one of its beads. With a keyboard, go to the sign and type the value, or Delete to rub it out. Or press Enter, Tab to a value, and Escape to go back.
+
+- A script has each value once, so guessing it again there rubs out the earlier guess.
+- A guess that a translation or a round rules out is rubbed out. So is one whose sign is deciphered at that value, and then you're told that you were right.
+- Two guesses **clash** if they go against a comparison that the notebook states between their signs. Both are kept and marked, and the page gives the comparison.
+- A guess is never knowledge. The notebook, the words under the cards and the rivals all ignore it.
+- A guess is a move, for saving, tabs and "New match", even if it's then rubbed out.
+
+In the chart, a deciphered sign is a solid tile, and an open one is round. A guessed one has a dashed square, and a tag such as "5?" on its thread. It still hangs midway along its beads.
+
+### The reading
+
+A reading is a scholar's deciphered signs, clues included, and their guesses. Each right sign earns 2 points, each wrong one costs 1, and a blank earns nothing. You can seal yours with blanks or clashes.
+
+Each rival seals one from its own notebook, and guesses where it reckons that its chance is better than one in three. Nothing of theirs shows until yours is sealed. Then the stele can show each scholar's reading: it gilds the signs that they deciphered, and marks their guesses right or wrong.
+
+A match that was finished before there were readings keeps its totals and its winner, and has none. One that was unfinished goes on with no guesses, and ends with a reading.
+
+### What the brief left open
 
 - **Ties.** Cards that tie for highest are all announced, and each scores a win. The one that was played first leads next.
 - **What rivals see.** The brief gives them only completed rounds, so they choose before any card of a round is shown. They do know their own hand and wager. You see the cards that are played before yours.
