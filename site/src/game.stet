@@ -2,12 +2,14 @@
 // A move that's out of turn changes nothing, so a click that comes twice does no harm.
 import json { Json }
 import random { Rng }
-import ./cipher { Cipher, Script, Sign, deck_size, script_of, script_size }
+import ./cipher { Cipher, Script, Sign, Value, deck_size, script_of, script_size }
 import ./deals {
   Deal, after_playing, deal_count, deal_hands, has_no_repeats, rounds_before, rounds_in,
   spare_cards, times_among, times_held,
 }
 import ./evidence { Clue, Evidence, Round, judge }
+import ./notebook { Notebook }
+import ./pencil { Pencil }
 import ./rival { Outlook }
 import ./scoring { points }
 import ./seats { BySeat, Seat, by_seat }
@@ -25,6 +27,7 @@ pub type Game {
   pub readonly deal: Deal,
   pub readonly leader: Seat,
   pub readonly phase: Phase,
+  pub readonly pencil: Pencil = Pencil(),
 }
   // Every clue and every verdict of the match is true of its one cipher.
   claim every seat in Seat.all {
@@ -132,7 +135,8 @@ pub fn Game.translate(edit self, yours: Sign) {
 
   claim if old @can_translate(yours) {
     @clues.you.last()?.sign == yours
-      and identical(self, Game { ..old self, clues: @clues, phase: :wagering })
+      and @pencil == (old @pencil).settled_by(@your_evidence())
+      and identical(self, Game { ..old self, clues: @clues, phase: :wagering, pencil: @pencil })
   }
 
   if not @can_translate(yours) { return }
@@ -140,6 +144,7 @@ pub fn Game.translate(edit self, yours: Sign) {
   proof has_a_card_to_translate(self, :vance)
   @clues = by_seat(seat => @clues.at(seat) + [@next_clue(seat, yours)])
   @phase = :wagering
+  @pencil = @pencil.settled_by(@your_evidence())
 }
 
 pub fn Game.wager(edit self, yours: Size) {
@@ -205,7 +210,14 @@ pub fn Game.play(edit self, yours: Sign) {
 
   claim if old @can_play(yours) {
     @rounds[old @rounds.size].cards.you == yours
-      and identical(self, Game { ..old self, hands: @hands, rounds: @rounds, phase: :judged })
+      and @pencil == (old @pencil).settled_by(@your_evidence())
+      and identical(self, Game {
+        ..old self,
+        hands: @hands,
+        rounds: @rounds,
+        phase: :judged,
+        pencil: @pencil,
+      })
   }
 
   if not @can_play(yours) { return }
@@ -213,6 +225,7 @@ pub fn Game.play(edit self, yours: Sign) {
   @hands = after_playing(@hands, cards)
   @rounds.push(judge(@cipher, cards))
   @phase = :judged
+  @pencil = @pencil.settled_by(@your_evidence())
 }
 
 // Clears the table after a round.
@@ -258,6 +271,24 @@ pub fn Game.close_deal(edit self) {
     @hands = deal_hands(@seed, @deal)
     @phase = :translating
   }
+}
+
+pub fn Game.guess(edit self, sign: Sign, value: Value) {
+  claim terminates
+  claim never panics
+  claim identical(self, Game { ..old self, pencil: @pencil })
+
+  if @phase == :revealed { return }
+  @pencil.guess(Notebook(@your_evidence()), sign, value)
+}
+
+pub fn Game.rub_out(edit self, sign: Sign) {
+  claim terminates
+  claim never panics
+  claim identical(self, Game { ..old self, pencil: @pencil })
+
+  if @phase == :revealed { return }
+  @pencil.rub_out(sign)
 }
 
 pub fn Game.can_translate(self, sign: Sign) -> Bool {
@@ -359,6 +390,7 @@ pub spec fn differ_only_in_secrets(a: Game, b: Game) -> Bool {
     and a.wagers == b.wagers
     and a.hands.you == b.hands.you
     and a.clues.you == b.clues.you
+    and a.pencil == b.pencil
 }
 
 // Whatever the page asks of two such matches, it gets the same answer, apart from which card a

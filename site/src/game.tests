@@ -1,7 +1,7 @@
 import json
 import ./cipher { all_values, deck }
 import ./notebook { Notebook }
-import ./samples { game_at, step }
+import ./samples { game_at, guessing_match, random_match, step }
 
 test "a match is 22 rounds, in which each scholar plays different cards from their own hand" {
   seed = u32(each(0..4))
@@ -156,4 +156,11 @@ test "after a tie, the lead goes to the winner who played first" {
 
 test "scholars with equal scores share first place" {
   expect game_at(1, 1, :scored).front_runners() == [:you, :vance]
+}
+
+test "guessing changes no clue, wager, round or card of a match" {
+  seed = u32(each(0..2))
+  guessed = guessing_match(seed)
+  expect guessed.any(game => deck.count(sign => game.pencil.guess_at(sign) is not none) > 10)
+  expect guessed.map(game => Game { ..game, pencil: Pencil() }) == random_match(seed)
 }

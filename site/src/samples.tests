@@ -1,9 +1,10 @@
 // Short ways for the tests to write signs and rounds.
 import random
-import ./cipher { Cipher, Sign, Value }
+import ./cipher { Cipher, Sign, Value, deck }
 import ./evidence { Clue, Round, judge }
 import ./deals { Deal, rounds_in }
 import ./game { Game, Phase }
+import ./notebook { Notebook }
 import ./seats { BySeat }
 
 // These give the sign that has a value under `Cipher.in_order`.
@@ -43,9 +44,12 @@ pub fn game_at(seed: u32, deal: Deal, phase: Phase) -> Game {
 
 // Each state of a match in which the player moves at random, from the first deal to the
 // inscription.
-pub fn random_match(seed: u32) -> List<Game> {
+pub fn random_match(seed: u32) -> List<Game> { play_at_random(seed, (edit _) => {}) }
+
+fn play_at_random(seed: u32, before_move: fn(edit Game)) -> List<Game> {
   var rng = random.new(seed), game = Game(seed), states: List<Game> = [game]
   while game.phase != :revealed {
+    before_move(edit game)
     cards = game.your_hand().filter(sign => game.can_translate(sign) or game.can_play(sign))
     match game.phase {
       :translating => game.translate(cards[rng.below(cards.size)])
@@ -58,4 +62,18 @@ pub fn random_match(seed: u32) -> List<Game> {
   }
 
   states
+}
+
+// Like `random_match`, but before each move the player also guesses a bead or two at random, and
+// now and then rubs one out. The rest of the moves are the same.
+pub fn guessing_match(seed: u32) -> List<Game> {
+  var rng = random.stream(seed, 9)
+  play_at_random(seed, (edit game) => {
+    notebook = Notebook(game.your_evidence())
+    if rng.below(4) == 0 { game.rub_out(deck[rng.below(deck.size)]) }
+    for sign in rng.sample(deck, 2) {
+      beads = notebook.possible_values(sign)
+      game.guess(sign, beads[rng.below(beads.size)])
+    }
+  })
 }

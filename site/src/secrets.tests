@@ -6,6 +6,7 @@ import ./cipher { Cipher, Sign, deck }
 import ./deals { Deal, rounds_before }
 import ./evidence { Clue, Round }
 import ./game { Game, Phase }
+import ./pencil { Pencil }
 import ./sample_match { show }
 import ./samples { random_match }
 import ./search { find_key }
@@ -24,6 +25,7 @@ data Save {
   deal: Deal,
   leader: Seat,
   phase: Phase,
+  pencil: Pencil,
 }
 
 Save is Json
