@@ -1,5 +1,5 @@
 .stylus-marks { position: absolute; width: 0; height: 0; }
-marker { overflow: visible; fill: var(--pigment); }
+marker { overflow: visible; fill: var(--pigment); fill: context-stroke; }
 
 .strokes {
   fill: none;

@@ -36,8 +36,9 @@ marker { overflow: visible; fill: var(--pencil); fill: context-stroke; }
 .newest { stroke: var(--red-ink); stroke-opacity: 1; stroke-width: 1.8; }
 
 .token { cursor: pointer; transition: translate var(--settle), opacity 0.15s; }
-.token rect { fill: var(--paper); stroke: #33271b55; stroke-dasharray: 2 2; }
-.known rect { fill: var(--clay); stroke: var(--pigment); stroke-dasharray: none; stroke-width: 2; }
+.token rect { fill: var(--paper); stroke: #33271b77; stroke-dasharray: 2 2; }
+.known rect { fill: var(--pigment); stroke: var(--pigment); stroke-dasharray: none; }
+.known :global(.strokes) { stroke: #fff; }
 .in-play rect { filter: drop-shadow(0 0 2px #f0a500) drop-shadow(0 0 4px #f0a500); }
 
 .faded { opacity: 0.15; }

@@ -70,10 +70,11 @@ view Token(thread: Thread, layout: Layout) {
   live at = layout.point(thread.across, thread.middle())
   live is_subject = study.subject == @sign
   live standing = study.standings.get(@sign)
+  live is_known = thread.low == thread.high
 
   <g
     class="token {script_of(@sign).name}"
-    class.known={thread.low == thread.high}
+    class.known={@is_known}
     class.in-play={session.face_up.has(@sign)}
     class.subject={@is_subject}
     class.faded={@standing == :unknown}
@@ -89,8 +90,8 @@ view Token(thread: Thread, layout: Layout) {
     on.keydown.enter={study.toggle_pin(@sign)}
     on.keydown.space.prevent={study.toggle_pin(@sign)}
   >
-    <rect x="-12" y="-12.5" width="24" height="25" rx="5"/>
-    <g transform="scale(0.8)"><Strokes sign={@sign}/></g>
+    <rect x="-12" y="-12" width="24" height="24" rx={if @is_known { 4 } else { 12 }}/>
+    <g transform="scale(0.72)"><Strokes sign={@sign}/></g>
     if not @is_subject and @standing is some(standing) {
       <text class="mark" transform={layout.mark_transform}>{standing.mark}</text>
     }

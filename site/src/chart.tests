@@ -37,6 +37,14 @@ test "at first the chart has the player's three clues, and none of the rivals'" 
   expect beads(tab, "Knot") == [1, 2, 3, 4, 5, 6, 8, 9]
 }
 
+test "an open sign has another shape than the deciphered one in its row" {
+  // Twins hangs at 5 beside Dart, though it can't be a 5.
+  tab = open_at(1, :translating)
+  expect position(tab, "Twins").ends_with(" {height_of(tab, 5)}")
+  expect tab.count(css(".token.known > rect[rx='4']")) == 3
+  expect tab.count(css(".token:not(.known) > rect[rx='12']")) == 24
+}
+
 test "a round's lines join its signs, and its winners rise" {
   // Bolt and Moon tied above Rake, which is 3. Neither is 9, which Bow is, or 7, which Reed is.
   tab = open_at(1, :judged)

@@ -35,8 +35,7 @@ h2 { margin: 0; font-size: 1.35rem; font-style: italic; font-weight: 600; }
 
 .legend li { display: flex; align-items: center; gap: 0.5rem; margin: 0; }
 .legend svg { flex: none; width: 1.5rem; fill: none; stroke: var(--pencil); stroke-width: 1.3; }
-.legend circle { fill: var(--pencil); }
-.legend rect { stroke-width: 2; }
+.legend :is(circle, .tile) { fill: var(--pencil); }
 
 @media (max-width: 599px) {
   .notebook { margin-inline: 0.4rem 0.2rem; padding-inline: 0.7rem 0.5rem; }

@@ -61,9 +61,15 @@ view Legend() {
     </li>
     <li>
       <svg viewBox="0 0 24 24" aria-hidden="true">
-        <rect x="3" y="2" width="18" height="20" rx="4"/>
+        <rect class="tile" x="2" y="2" width="20" height="20" rx="3"/>
       </svg>
-      "A solid frame means that a sign's value is certain."
+      "A solid tile is deciphered. Its row is its value."
+    </li>
+    <li>
+      <svg viewBox="0 0 24 24" aria-hidden="true">
+        <rect x="2" y="2" width="20" height="20" rx="10" stroke-dasharray="2 2"/>
+      </svg>
+      "A round sign is open. Go by its beads, not its row."
     </li>
     <li>
       <svg viewBox="0 0 24 24" aria-hidden="true">
