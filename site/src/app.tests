@@ -15,6 +15,15 @@ test "one card is translated, and its value is ruled out for the rest of its scr
   expect tab.count(css(".hand button:nth-child(2) .gauge .possible:nth-child(3)")) == 0
 }
 
+test "a card that's already deduced says that it would teach nothing, but can be translated" {
+  // Tent and Dart are clues, which aren't offered at all.
+  tab = open_at(4, :translating)
+  expect tab.texts(css(".hand button:has(.needless) .nickname")) == ["Eye", "Crown"]
+  expect tab.texts(css(".needless")) == ["teaches nothing", "teaches nothing"]
+  tab.click("Translate Eye, worth 8")
+  expect tab.is_visible("Wager 0") and tab.count(css(".needless")) == 0
+}
+
 test "the rivals' wagers are hidden until the player has made one" {
   tab = open_at(1, :wagering)
   expect tab.texts(css(".wagers button")) == ["0", "1", "2", "3", "4"]

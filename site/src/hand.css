@@ -2,6 +2,7 @@
   --card-width: min(5.6rem, 10.5vh, 100cqw / var(--dealt) - 0.3rem);
   display: flex;
   flex-wrap: wrap;
+  align-items: start;
   justify-content: center;
   gap: 0.5rem 0.3rem;
 }
@@ -22,7 +23,7 @@ button :global(.tablet) { transition: translate 0.15s; }
 .ready { cursor: pointer; }
 .spent { opacity: 0.6; }
 
-.forecast {
+.forecast, .needless {
   display: block;
   width: var(--card-width);
   height: 1.1rem;
@@ -33,6 +34,7 @@ button :global(.tablet) { transition: translate 0.15s; }
   white-space: nowrap;
 }
 
+.needless { height: auto; font-style: italic; line-height: 0.95; white-space: normal; }
 .wins, .holds { color: var(--gold); font-weight: 700; }
 .loses { color: #9fd0ee; font-weight: 700; }
 

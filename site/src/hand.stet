@@ -3,6 +3,7 @@ import ./cards { Card }
 import ./cipher { Sign }
 import ./deals { rounds_in, spare_cards }
 import ./forecast { forecast }
+import ./readings { is_deciphered }
 import ./session
 import ./signs { nickname }
 import ./study
@@ -55,8 +56,12 @@ view HandCard(sign: Sign) {
     on.click={choose()}
   >
     <Card sign={sign} values={@values}/>
-    <span class="forecast {@prospect.name}" id="forecast-{sign}">
-      if @can_play { {@prospect.label} }
-    </span>
+    if @can_translate and is_deciphered(@values) {
+      <span class="needless" id="forecast-{sign}">"teaches nothing"</span>
+    } else {
+      <span class="forecast {@prospect.name}" id="forecast-{sign}">
+        if @can_play { {@prospect.label} }
+      </span>
+    }
   </button>
 }
