@@ -14,6 +14,7 @@
   --paper: #f7efdc;
   --ink: #33271b;
   --pencil: #6f604b;
+  --graphite: #454a54;
   --red-ink: #b3261e;
 }
 

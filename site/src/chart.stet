@@ -4,6 +4,7 @@ import ./cards { Strokes }
 import ./chart_layout { Layout, Thread, lines, threads }
 import ./cipher { Script, all_values, script_of }
 import ./notebook { links_in }
+import ./pencil_tray { guess_by_key }
 import ./session
 import ./signs { nickname }
 import ./study
@@ -80,6 +81,7 @@ view Token(thread: Thread, layout: Layout) {
     class.faded={@standing == :unknown}
     style.translate="{@at.x}px {@at.y}px"
     data-sign={@sign}
+    id="sign-{@sign}"
     role="button"
     tabindex="0"
     aria-pressed={study.pinned == @sign}
@@ -89,6 +91,15 @@ view Token(thread: Thread, layout: Layout) {
     on.click={study.toggle_pin(@sign)}
     on.keydown.enter={study.toggle_pin(@sign)}
     on.keydown.space.prevent={study.toggle_pin(@sign)}
+    on.keydown.escape={study.unpin()}
+    on.keydown.tab={
+      // The pencil's buttons would otherwise come after all the other signs.
+      if study.guessable == @sign {
+        event.prevent_default()
+        Window.focus("tray-0")
+      }
+    }
+    on.keydown={guess_by_key(@sign, event)}
   >
     <rect x="-12" y="-12" width="24" height="24" rx={if @is_known { 4 } else { 12 }}/>
     <g transform="scale(0.72)"><Strokes sign={@sign}/></g>

@@ -11,14 +11,14 @@ header { display: flex; flex-wrap: wrap; align-items: baseline; gap: 0 0.8rem; m
 h2 { margin: 0; font-size: 1.35rem; font-style: italic; font-weight: 600; }
 .deciphered { margin: 0 auto 0 0; color: var(--pencil); font-size: 0.92rem; }
 
-.leaf { margin: 0; padding: 0; }
+.leaf { display: flow-root; margin: 0; padding: 0; }
+.foot { display: contents; }
 
 /* An entry mustn't take the pointer from its sign, by covering it or by shortening the page. So it
-   lets the pointer through, and the legend keeps its place unseen. */
-.footnotes { display: grid; min-height: 7.3rem; }
-.footnotes > * { grid-area: 1 / 1; }
+   lets the pointer through, and lies over the legend, which keeps its place unseen. */
+.slip { float: left; width: 100%; margin-right: -100%; }
 .has-entry { pointer-events: none; }
-.has-entry .key { visibility: hidden; }
+.has-entry + .key { visibility: hidden; }
 
 .hint { margin: 0.5rem 0 0; font-size: 0.88rem; font-style: italic; text-align: center; }
 
@@ -40,7 +40,9 @@ h2 { margin: 0; font-size: 1.35rem; font-style: italic; font-weight: 600; }
 @media (max-width: 599px) {
   .notebook { margin-inline: 0.4rem 0.2rem; padding-inline: 0.7rem 0.5rem; }
 
-  /* The chart is taller than a phone, so an entry stays in view at its foot. */
-  .has-entry { position: sticky; bottom: 0; }
-  .slip { align-self: end; padding: 0.4rem; border: 1px solid var(--pencil); background: var(--paper); }
+  /* The chart is taller than a phone, so an entry stays in view at its foot. The pencil's buttons
+     go lowest, where they don't move as the words change. */
+  .has-entry { position: sticky; bottom: 0; display: flex; flex-direction: column-reverse; }
+  .has-entry + .key { visibility: visible; }
+  .slip { margin: 0; padding: 0.4rem; border: 1px solid var(--pencil); background: var(--paper); }
 }

@@ -3,6 +3,7 @@ import widgets/tabs
 import ./chart { Chart }
 import ./cipher { deck_size }
 import ./entry { Entry }
+import ./pencil_tray { PencilTray }
 import ./round_log { RoundLog }
 import ./session
 import ./study
@@ -33,10 +34,11 @@ pub view NotebookPage() {
       match @open_leaf {
         :order => {
           <Chart/>
-          <div class="footnotes" class.has-entry={study.subject is not none}>
-            <div class="key"><Legend/></div>
+          <div class="foot" class.has-entry={study.subject is not none}>
+            <PencilTray/>
             if study.subject is some(sign) { <div class="slip"><Entry sign={sign}/></div> }
           </div>
+          <div class="key"><Legend/></div>
         }
         :rounds => <RoundLog/>
       }
@@ -78,5 +80,10 @@ view Legend() {
       "A dashed arch joins signs that tied."
     </li>
   </ul>
-  <p class="hint">"Point at any sign, or tap it, to see what's known to be above and below it."</p>
+  <p class="hint">
+    "Point at any sign, or tap it, to see what's known to be above and below it."
+    if session.current.phase != :revealed {
+      " To guess its value, click or tap it, or Tab to it and type a number."
+    }
+  </p>
 }

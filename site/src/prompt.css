@@ -10,7 +10,9 @@
 }
 
 h3 { margin: 0; color: #fff5df; font-size: 1.15rem; font-weight: 600; }
-p { max-width: 28rem; margin: 0.1rem 0 0; color: var(--dim-sand); font-size: 0.92rem; line-height: 1.25; }
+p { max-width: 28rem; margin: 0.1rem auto 0; color: var(--dim-sand); font-size: 0.92rem; line-height: 1.25; }
+
+.settled { color: var(--gold); font-style: italic; }
 
 .wagers { display: flex; flex-wrap: wrap; justify-content: center; gap: min(0.45rem, 1cqw); }
 

@@ -4,14 +4,18 @@ import ./findings { findings }
 import ./scoring { exact_bonus, near_bonus }
 import ./seats { Seat }
 import ./session
-import ./wording { verdict }
+import ./wording { settled_news, verdict }
 
 pub view Prompt() {
   live game = session.current
+  live news = settled_news(session.pencil.erased)
 
   // This takes the focus when one of its buttons goes, so that Tab leads on to the hand.
   <div class="prompt" id="prompt" tabindex="-1">
-    <div role="status"><Message/></div>
+    <div role="status">
+      <Message/>
+      if @game.phase is :wagering | :judged and @news != "" { <p class="settled">{@news}</p> }
+    </div>
     match @game.phase {
       :wagering => <Wagers most={rounds_in(@game.deal)}/>
       :judged => <button class="primary" autofocus on.click={session.gather()}>

@@ -10,8 +10,8 @@
 //
 //     Rake Bolt Moon,  Tree Eye Crown,  Wave Throne Tent,  Reed Mill Twins
 import json
-import test_tabs { BrowserTab, open_tab }
-import ./cipher { Sign, deck }
+import test_tabs { BrowserTab, css, open_tab }
+import ./cipher { Sign, Value, deck }
 import ./deals { Deal }
 import ./game { Game, Phase }
 import ./samples { game_at }
@@ -27,4 +27,23 @@ pub fn show(tab: BrowserTab, game: Game) { tab.store(:local, "match", json.encod
 
 pub fn sign_named(name: Str) -> Sign {
   deck.first_where(sign => nickname(sign) == name) else panic("no sign has that name")
+}
+
+pub fn token(name: Str) -> Text { css(".token[data-sign='{sign_named(name)}']") }
+
+// Opens the pencil's buttons for a sign, unless they're open already.
+pub fn pin(tab: BrowserTab, name: Str) {
+  if tab.attribute(token(name), "aria-pressed") != "true" { tab.click(token(name)) }
+}
+
+pub fn guess(tab: BrowserTab, name: Str, value: Value) {
+  pin(tab, name)
+  tab.click("Guess {value} for {name}")
+}
+
+// The guesses in the saved match, as in "Tree 5", in the order of the deck.
+pub fn saved_guesses(tab: BrowserTab) -> List<Text> {
+  saved = tab.stored(:local, "match") else panic("no match is saved")
+  game = json.try_decode<Game>(saved) else panic("the save can't be read")
+  deck.filter_map(sign => game.pencil.guess_at(sign).map(value => "{nickname(sign)} {value}"))
 }

@@ -1,6 +1,6 @@
 // The match that's being played, which is kept in the browser, and the player's notebook on it.
 import storage
-import ./cipher { Sign }
+import ./cipher { Sign, Value }
 import ./game { Game }
 import ./notebook { Notebook }
 import ./readings { is_deciphered, possible_by_sign }
@@ -15,6 +15,8 @@ pub live notes = Notebook(@evidence)
 
 pub live possible = possible_by_sign(@notes)
 pub live deciphered_count = @possible.count(values => is_deciphered(values))
+
+pub live pencil = @current.pencil
 
 pub live face_up = @current.face_up_cards()
 
@@ -31,6 +33,8 @@ task save_spare_game {
 pub fn translate(sign: Sign) { make_move(game => game.translate(sign)) }
 pub fn wager(wins: Size) { make_move(game => game.wager(wins)) }
 pub fn play(sign: Sign) { make_move(game => game.play(sign)) }
+pub fn guess(sign: Sign, value: Value) { make_move(game => game.guess(sign, value)) }
+pub fn rub_out(sign: Sign) { make_move(game => game.rub_out(sign)) }
 pub fn gather() { make_move(game => game.gather()) }
 pub fn close_deal() { make_move(game => game.close_deal()) }
 

@@ -1,7 +1,7 @@
 // Which sign the player is looking up in the notebook.
 import ./cipher { Sign }
 import ./notebook { Comparison }
-import ./readings { standings_against }
+import ./readings { is_deciphered, standings_against }
 import ./session
 
 var pointed: Sign? = none
@@ -15,6 +15,12 @@ pub live standings: List<Comparison> = match @subject {
   none => []
 }
 
+// The pinned sign, if its value can be guessed.
+pub live guessable: Sign? = match @pinned {
+  some(sign) if session.current.phase != :revealed and not is_deciphered(session.possible[sign]) => sign
+  else => none
+}
+
 pub fn point_at(sign: Sign?) { @pointed = sign }
 
 pub fn toggle_pin(sign: Sign) {
@@ -22,10 +28,12 @@ pub fn toggle_pin(sign: Sign) {
   @pointed = none
 }
 
-// A card that has been played never hears the pointer leave it. So each move clears the subject,
-// which also leaves the whole chart in view while it changes.
+pub fn unpin() { @pinned = none }
+
+// A card that has been played never hears the pointer leave it. So each move but a guess clears
+// the subject, which also leaves the whole chart in view while it changes.
 task clear_after_each_move {
-  restart on session.current
+  restart on session.current.phase, session.evidence, session.current.your_hand()
 
   @pointed = none
   @pinned = none

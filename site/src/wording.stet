@@ -2,6 +2,7 @@
 import ./cipher { Value, script_size }
 import ./evidence { Round }
 import ./notebook { is_rising }
+import ./pencil { Erasure }
 import ./seats { Seat }
 import ./signs { nickname }
 
@@ -60,6 +61,36 @@ pub fn verdict(round: Round) -> Text {
     [rival] => "{cards} is highest. {rival.title} wins the round."
     else => "{cards} tie for highest! {names(winners)} each win."
   }
+}
+
+// What the newest guess, or the player's own rubbing out, has erased.
+pub fn pencil_news(erased: [Erasure]) -> Text {
+  erasure = erased.first() else return ""
+  gone = "Your guess of {erasure.value} for {nickname(erasure.sign)} is rubbed out"
+  match erasure.cause {
+    :by_hand => "{gone}."
+    :taken_by(sign) => "{gone}, since you've guessed that for {nickname(sign)}."
+    :ruled_out | :confirmed => ""
+  }
+}
+
+// What the newest translation or round has done to the guesses.
+pub fn settled_news(erased: [Erasure]) -> Text {
+  right = erased
+    .filter(erasure => erasure.cause == :confirmed)
+    .map(erasure => "{nickname(erasure.sign)} is {erasure.value}")
+  wrong = erased
+    .filter(erasure => erasure.cause == :ruled_out)
+    .map(erasure => "{erasure.value} for {nickname(erasure.sign)}")
+
+  var sentences = List<Text>()
+  if not right.is_empty() { sentences.push("You were right: {listed(right, "and")}.") }
+  if not wrong.is_empty() {
+    (guesses, are) = if wrong.size == 1 { ("guess", "is") } else { ("guesses", "are") }
+    sentences.push("Your {guesses} of {listed(wrong, "and")} {are} ruled out, and rubbed out.")
+  }
+
+  sentences.join(" ")
 }
 
 pub fn wager_outcome(wager: Size, wins: Size) -> Text {

@@ -34,3 +34,16 @@ test "each of the 511 sets of values reads back from its words, and its ends fro
     expect (labeled.min(), labeled.max()) == (values.min(), values.max())
   }
 }
+
+test "several guesses that are settled at once are all named" {
+  erased = [
+    Erasure { sign: 0, value: 5, cause: :ruled_out },
+    Erasure { sign: 1, value: 4, cause: :confirmed },
+    Erasure { sign: 2, value: 6, cause: :ruled_out },
+    Erasure { sign: 5, value: 1, cause: :confirmed },
+  ]
+  expect settled_news(erased)
+    == "You were right: Cross is 4 and Mill is 1. "
+      + "Your guesses of 5 for Gate and 6 for Tent are ruled out, and rubbed out."
+  expect pencil_news(erased) == ""
+}

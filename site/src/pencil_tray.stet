@@ -1,0 +1,69 @@
+// The buttons and the keys for guessing a sign's value.
+import ./cards { Chip }
+import ./cipher { Sign, Value }
+import ./session
+import ./signs { nickname }
+import ./study
+import ./wording { pencil_news }
+
+pub view PencilTray() {
+  <div class="pencil" class.open={study.guessable is not none}>
+    if study.guessable is some(sign) { <Tray sign={sign} key={sign}/> }
+    <p class="pencil-news" role="status">{pencil_news(session.pencil.erased)}</p>
+  </div>
+}
+
+view Tray(sign: Sign) {
+  live guess = session.pencil.guess_at(sign)
+
+  task come_into_view {
+    await next_draw()
+    Window.scroll_into_view("tray")
+  }
+
+  fn close() {
+    study.unpin()
+    Window.focus("sign-{sign}")
+  }
+
+  <div
+    class="tray"
+    id="tray"
+    role="group"
+    tabindex="-1"
+    aria-label="Guess {nickname(sign)}"
+    on.keydown={if event.key == "Escape" { close() } else { guess_by_key(sign, event) }}
+  >
+    <span class="question">"Guess "<Chip sign={sign}/></span>
+    <span class="values">
+      for index, value in session.possible[sign] key value {
+        <button
+          id="tray-{index}"
+          aria-label="Guess {value} for {nickname(sign)}"
+          aria-pressed={@guess == value}
+          on.click={session.guess(sign, value)}
+        >
+          "{value}"
+        </button>
+      }
+    </span>
+    <span class="endings">
+      if @guess is not none {
+        <button class="ghost" on.click={session.rub_out(sign)}>"Rub out"</button>
+      }
+      <button class="ghost" on.click={close()}>"Done"</button>
+    </span>
+  </div>
+}
+
+// A digit guesses that value, and Delete or Backspace rubs the guess out.
+pub fn guess_by_key(sign: Sign, event: KeyEvent) {
+  if event.ctrl or event.alt or event.meta { return }
+  if event.key is "Delete" | "Backspace" {
+    event.prevent_default()
+    session.rub_out(sign)
+  } else if event.key.to_int() is some(number) and Value.of(number) is some(value) {
+    event.prevent_default()
+    session.guess(sign, value)
+  }
+}
