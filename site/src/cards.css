@@ -15,6 +15,7 @@ marker { overflow: visible; fill: var(--pigment); fill: context-stroke; }
 
 /* Whoever draws a card sets --card-width, and all of its parts scale with that. */
 .tablet {
+  position: relative;
   display: flex;
   flex-direction: column;
   align-items: center;
@@ -54,6 +55,21 @@ marker { overflow: visible; fill: var(--pigment); fill: context-stroke; }
 .gauge { display: flex; gap: 1px; }
 .gauge i { flex: 1; height: 0.25em; background: currentColor; opacity: 0.18; }
 .gauge .possible { opacity: 1; }
+
+.hunch {
+  position: absolute;
+  z-index: 1;
+  top: -0.35em;
+  right: -0.15em;
+  padding: 0 0.25em;
+  border: 1px dashed var(--graphite);
+  background: #fff;
+  color: var(--graphite);
+  font-size: max(0.8rem, 1em);
+  font-style: italic;
+  font-weight: 700;
+  rotate: 6deg;
+}
 
 .sign-chip { color: var(--pigment); font-weight: 600; white-space: nowrap; }
 

@@ -25,8 +25,9 @@ pub view Glyph(sign: Sign) {
   <svg class="glyph" viewBox="-14 -14 28 28" aria-hidden="true"><Strokes sign={sign}/></svg>
 }
 
-// A clay card, with a paper label that has the player's notes on it.
-pub view Card(sign: Sign, values: [Value]) {
+// A clay card, with a paper label that has the player's notes on it. A guess is on a tag of its
+// own.
+pub view Card(sign: Sign, values: [Value], guess: Value?) {
   <span class="tablet {script_of(sign).name}">
     <Glyph sign={sign}/>
     <span class="nickname">{nickname(sign)}</span>
@@ -36,6 +37,9 @@ pub view Card(sign: Sign, values: [Value]) {
         for value in all_values { <i class.possible={values.has(value)}></i> }
       </span>
     </span>
+    if guess is some(value) {
+      <span class="hunch"><span class="sr-only">"You guess "</span>"{value}?"</span>
+    }
   </span>
 }
 

@@ -39,7 +39,12 @@ marker { overflow: visible; fill: var(--pencil); fill: context-stroke; }
 .token rect { fill: var(--paper); stroke: #33271b77; stroke-dasharray: 2 2; }
 .known rect { fill: var(--pigment); stroke: var(--pigment); stroke-dasharray: none; }
 .known :global(.strokes) { stroke: #fff; }
+.guessed rect { fill: #fff; stroke: var(--graphite); stroke-dasharray: 5 3; stroke-dashoffset: 2.5; stroke-width: 1.6; }
 .in-play rect { filter: drop-shadow(0 0 2px #f0a500) drop-shadow(0 0 4px #f0a500); }
+
+.tag { pointer-events: none; transition: translate 0.2s; }
+.tag rect { fill: #fffd; stroke: var(--graphite); stroke-width: 0.7; }
+.tag text { fill: var(--graphite); font-size: 14px; font-style: italic; font-weight: 700; }
 
 .faded { opacity: 0.15; }
 .token.faded { opacity: 0.4; }

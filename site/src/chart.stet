@@ -2,13 +2,13 @@
 import ./bounds { Link }
 import ./cards { Strokes }
 import ./chart_layout { Layout, Thread, lines, threads }
-import ./cipher { Script, all_values, script_of }
+import ./cipher { Script, Value, all_values, script_of }
 import ./notebook { links_in }
 import ./pencil_tray { guess_by_key }
 import ./session
 import ./signs { nickname }
 import ./study
-import ./wording { values_in_full }
+import ./wording { guess_aside, values_in_full }
 
 pub view Chart() {
   var layout = layout_for_window()
@@ -27,6 +27,11 @@ pub view Chart() {
     for thread in @all_threads { <Token thread={thread} layout={@layout}/> }
     // The lines go on top, since one that passed behind a sign would seem to end there.
     <Lines all_threads={@all_threads} layout={@layout}/>
+    for thread in @all_threads {
+      if session.pencil.guess_at(thread.sign) is some(guess) {
+        <Tag thread={thread} guess={guess} layout={@layout}/>
+      }
+    }
   </svg>
 }
 
@@ -72,10 +77,13 @@ view Token(thread: Thread, layout: Layout) {
   live is_subject = study.subject == @sign
   live standing = study.standings.get(@sign)
   live is_known = thread.low == thread.high
+  live guess = session.pencil.guess_at(@sign)
+  live rounding = if @is_known { 4 } else if @guess is none { 12 } else { 0 }
 
   <g
     class="token {script_of(@sign).name}"
     class.known={@is_known}
+    class.guessed={@guess is not none}
     class.in-play={session.face_up.has(@sign)}
     class.subject={@is_subject}
     class.faded={@standing == :unknown}
@@ -85,7 +93,7 @@ view Token(thread: Thread, layout: Layout) {
     role="button"
     tabindex="0"
     aria-pressed={study.pinned == @sign}
-    aria-label="{nickname(@sign)} is worth {values_in_full(session.possible[@sign])}"
+    aria-label="{nickname(@sign)} is worth {values_in_full(session.possible[@sign])}{guess_aside(@guess)}"
     on.pointerenter={study.point_at(@sign)}
     on.pointerleave={study.point_at(none)}
     on.click={study.toggle_pin(@sign)}
@@ -101,11 +109,21 @@ view Token(thread: Thread, layout: Layout) {
     }
     on.keydown={guess_by_key(@sign, event)}
   >
-    <rect x="-12" y="-12" width="24" height="24" rx={if @is_known { 4 } else { 12 }}/>
+    <rect x="-12" y="-12" width="24" height="24" rx={@rounding}/>
     <g transform="scale(0.72)"><Strokes sign={@sign}/></g>
     if not @is_subject and @standing is some(standing) {
-      <text class="mark" transform={layout.mark_transform}>{standing.mark}</text>
+      <text class="mark" transform={layout.mark_transform(thread, @guess)}>{standing.mark}</text>
     }
+  </g>
+}
+
+// A screen reader hears the guess from its sign.
+view Tag(thread: Thread, guess: Value, layout: Layout) {
+  live at = layout.tag_point(thread, guess)
+
+  <g class="tag" style.translate="{@at.x}px {@at.y}px" data-sign={thread.sign} aria-hidden="true">
+    <rect x="-11" y="-8.5" width="22" height="17" rx="2"/>
+    <text>"{guess}?"</text>
   </g>
 }
 

@@ -1,5 +1,5 @@
 import test_tabs { BrowserTab, css }
-import ./sample_match { open_at, sign_named }
+import ./sample_match { guess, open_at, sign_named }
 
 with test_tabs
 
@@ -43,6 +43,16 @@ test "an open sign has another shape than the deciphered one in its row" {
   expect position(tab, "Twins").ends_with(" {height_of(tab, 5)}")
   expect tab.count(css(".token.known > rect[rx='4']")) == 3
   expect tab.count(css(".token:not(.known) > rect[rx='12']")) == 24
+}
+
+test "a guessed sign has a third shape and a tag on its bead, and hangs where it did" {
+  tab = open_at(1, :translating)
+  before = position(tab, "Tree")
+  guess(tab, "Tree", 7)
+  expect tab.count(css(".token.guessed > rect[rx='0']")) == 1 and tab.texts(css(".tag")) == ["7?"]
+  expect position(tab, "Tree") == before and beads(tab, "Tree") == [1, 2, 3, 4, 5, 6, 7, 8]
+  style = tab.attribute(css(".tag"), "style") else ""
+  expect style.contains("{before.cut(' ').0}px {height_of(tab, 7)}px")
 }
 
 test "a round's lines join its signs, and its winners rise" {

@@ -10,6 +10,7 @@ import ./seats { Seat }
 const margin = 22.0
 const thread_gap = 26.0
 const token_reach = 13.0
+const note_reach = 22.0
 const lane_gap = 6.0
 const lane_width = thread_gap * F64(script_size)
 
@@ -116,10 +117,10 @@ fn is_evident(link: Link, all_threads: [Thread]) -> Bool {
 fn lane_start(script: Script) -> F64 { margin + F64(Int(script)) * (lane_width + lane_gap) }
 
 // Values rise up the page, except on a phone, where they run from left to right.
-// A sign's mark goes along its own thread, where no other sign can be.
-pub table Layout | step: F64 | mark_transform: Str {
-  upright        | 46.0      | "translate(0 -22)"
-  sideways       | 35.0      | "translate(-22 0)"
+// `mark_side` is 1 if a sign's mark usually goes toward the higher values, and -1 if not.
+pub table Layout | step: F64 | mark_side: F64 {
+  upright        | 46.0      | 1.0
+  sideways       | 35.0      | -1.0
 }
 
 pub fn Layout.point(self, across: F64, value: F64) -> Point {
@@ -135,6 +136,26 @@ pub fn Layout.view_box(self) -> Text {
 }
 
 pub fn Layout.numeral_point(self, value: Value) -> Point { @point(margin / 2.0, F64(value)) }
+
+// A guess's tag goes on its bead, unless the sign would hide it there. Then it goes just beside.
+pub fn Layout.tag_point(self, thread: Thread, guess: Value) -> Point {
+  distance = max((F64(guess) - thread.middle()).abs(), note_reach / @step)
+  @point(thread.across, thread.middle() + @tag_side(thread, guess) * distance)
+}
+
+fn Layout.tag_side(self, thread: Thread, guess: Value) -> F64 {
+  if F64(guess) == thread.middle() { return -@mark_side }
+  if F64(guess) > thread.middle() { 1.0 } else { -1.0 }
+}
+
+// A sign's mark goes along its own thread, where no other sign can be, and away from any tag.
+pub fn Layout.mark_transform(self, thread: Thread, guess: Value?) -> Text {
+  side = guess.map(value => -@tag_side(thread, value)) else @mark_side
+  match self {
+    :upright => "translate(0 {-side * note_reach})"
+    :sideways => "translate({side * note_reach} 0)"
+  }
+}
 
 pub fn Layout.title_transform(self, script: Script) -> Text {
   (across, along) = (lane_start(script) + lane_width / 2.0, margin / 2.0)

@@ -13,3 +13,4 @@ dt { color: var(--pencil); font: inherit; }
 dt span { display: inline-block; width: 1.3em; }
 dd { margin: 0; }
 i { color: var(--pencil); }
+.guess { margin-bottom: 0.25rem; color: var(--graphite); font-size: 0.92rem; font-style: italic; }

@@ -24,6 +24,9 @@ pub view Entry(sign: Sign) {
         "."
       }
     </p>
+    if session.pencil.guess_at(sign) is some(guess) {
+      <div class="guess">"You've penciled in {guess}, which is only a guess."</div>
+    }
     <dl>
       <Relatives sign={sign} standing={:higher} title="Worth more"/>
       <Relatives sign={sign} standing={:equal} title="The same"/>

@@ -75,6 +75,12 @@ view Legend() {
     </li>
     <li>
       <svg viewBox="0 0 24 24" aria-hidden="true">
+        <rect x="2" y="2" width="20" height="20" stroke-dasharray="4 2.67" stroke-dashoffset="2"/>
+      </svg>
+      "A dashed square has your guess on a tag, such as “5?”."
+    </li>
+    <li>
+      <svg viewBox="0 0 24 24" aria-hidden="true">
         <path d="M2 18C2 4 22 4 22 18" stroke-dasharray="4 3"/>
       </svg>
       "A dashed arch joins signs that tied."

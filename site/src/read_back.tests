@@ -7,7 +7,7 @@ import ./forecast { forecast }
 import ./game { Game }
 import ./notebook { Comparison, Notebook }
 import ./sample_match { show }
-import ./samples { random_match }
+import ./samples { guessing_match, random_match }
 import ./seats { Seat }
 import ./signs { nickname }
 import ./wording { final_verdict, listed, values_in_full }
@@ -282,4 +282,37 @@ test "the table has the lead, the wins and the scores that a referee would count
   show(tab, states[states.size - 1])
   expect tab.texts(css(".total")) == scores.map(score => "{score}")
   expect tab.is_visible(final_verdict(Seat.all.filter(seat => scores[Int(seat)] == scores.max())))
+}
+
+test "each guess shows as a guess on the chart, in its entry and on its face-up card" {
+  set_time_limit(240s)
+  tab = open_tab("/")
+  for move, game in guessing_match(u32(each(110..112))) {
+    show(tab, game)
+    guesses = deck.filter_map(sign => game.pencil.guess_at(sign).map(value => (sign, value)))
+    expect tab.texts(css(".tag")) == guesses.map(((_, value)) => "{value}?")
+    expect_just(tab, ".tag", guesses.map(((sign, _)) => ".tag[data-sign='{sign}']"))
+    expect_just(
+      tab,
+      ".token.guessed",
+      guesses.map(
+        ((sign, value)) => ".guessed[data-sign='{sign}'][aria-label*='you guess {value}']"
+      ),
+    )
+
+    subject = deck[move % deck.size]
+    tab.press_in(css(".token[data-sign='{subject}']"), "enter")
+    expect tab.texts(css(".entry .guess")) == guesses
+      .filter(((sign, _)) => sign == subject)
+      .map(((_, value)) => "You've penciled in {value}, which is only a guess.")
+
+    var cards = List<Text>()
+    if game.phase == :revealed { continue }
+    for sign in left_to_right.filter_map(seat => game.face_up(seat)) + game.your_hand() {
+      cards.push(nickname(sign))
+      if game.pencil.guess_at(sign) is some(value) { cards.push("You guess {value}?") }
+    }
+
+    expect tab.texts(css(".nickname, .hunch")) == cards
+  }
 }

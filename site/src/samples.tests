@@ -44,7 +44,9 @@ pub fn game_at(seed: u32, deal: Deal, phase: Phase) -> Game {
 
 // Each state of a match in which the player moves at random, from the first deal to the
 // inscription.
-pub fn random_match(seed: u32) -> List<Game> { play_at_random(seed, (edit _) => {}) }
+pub fn random_match(seed: u32) -> List<Game> {
+  play_at_random(seed, (edit _) => {})
+}
 
 fn play_at_random(seed: u32, before_move: fn(edit Game)) -> List<Game> {
   var rng = random.new(seed), game = Game(seed), states: List<Game> = [game]

@@ -17,7 +17,8 @@ pub live standings: List<Comparison> = match @subject {
 
 // The pinned sign, if its value can be guessed.
 pub live guessable: Sign? = match @pinned {
-  some(sign) if session.current.phase != :revealed and not is_deciphered(session.possible[sign]) => sign
+  some(sign) if session.current.phase != :revealed and not is_deciphered(session.possible[sign]) =>
+    sign
   else => none
 }
 

@@ -63,6 +63,9 @@ pub fn verdict(round: Round) -> Text {
   }
 }
 
+// Ends a sign's spoken label, after what it's worth.
+pub fn guess_aside(guess: Value?) -> Text { guess.map(value => ", and you guess {value}") else "" }
+
 // What the newest guess, or the player's own rubbing out, has erased.
 pub fn pencil_news(erased: [Erasure]) -> Text {
   erasure = erased.first() else return ""
