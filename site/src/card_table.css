@@ -68,6 +68,9 @@ p { margin: 0; }
   animation: turn-over 0.45s ease-out;
 }
 
+/* A guess keeps clear of the ribbon. */
+.played :global(.hunch) { top: 0.9rem; right: -0.8em; }
+
 /* The verdict waits for the last card to be turned over. */
 .played::after { content: ""; position: absolute; inset: 0; border-radius: inherit; }
 .highest::after { box-shadow: 0 0 0 3px var(--gold), 0 0 2rem 0.3rem #f2c26199; }

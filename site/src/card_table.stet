@@ -79,7 +79,7 @@ view Spot(seat: Seat) {
 
   if @face_up is some(sign) {
     <div class="played" class.highest={@is_highest == true} class.beaten={@is_highest == false}>
-      <Card sign={sign} values={session.possible[sign]} guess={session.pencil.guess_at(sign)}/>
+      <Card sign={sign} values={session.possible[sign]} guess={session.pencil.guess_at(sign)} is_clashing={session.is_clashing(sign)}/>
       if @is_highest == true { <span class="ribbon">"Highest"</span> }
     </div>
   } else if @game.phase == :scored {

@@ -71,6 +71,8 @@ marker { overflow: visible; fill: var(--pigment); fill: context-stroke; }
   rotate: 6deg;
 }
 
+.hunch.clashing { border-color: #fff; background: var(--red-ink); color: #fff; }
+
 .sign-chip { color: var(--pigment); font-weight: 600; white-space: nowrap; }
 
 .sign-chip .glyph {

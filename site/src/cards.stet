@@ -2,7 +2,7 @@
 import ./cipher { Sign, Value, all_values, script_of }
 import ./readings { is_deciphered }
 import ./signs { nickname, strokes }
-import ./wording { range_label }
+import ./wording { guess_tag, range_label }
 
 // The marks that a stylus leaves. The page draws these once, and every sign refers to them.
 pub view StylusMarks() {
@@ -27,7 +27,7 @@ pub view Glyph(sign: Sign) {
 
 // A clay card, with a paper label that has the player's notes on it. A guess is on a tag of its
 // own.
-pub view Card(sign: Sign, values: [Value], guess: Value?) {
+pub view Card(sign: Sign, values: [Value], guess: Value?, is_clashing: Bool) {
   <span class="tablet {script_of(sign).name}">
     <Glyph sign={sign}/>
     <span class="nickname">{nickname(sign)}</span>
@@ -38,7 +38,9 @@ pub view Card(sign: Sign, values: [Value], guess: Value?) {
       </span>
     </span>
     if guess is some(value) {
-      <span class="hunch"><span class="sr-only">"You guess "</span>"{value}?"</span>
+      <span class="hunch" class.clashing={is_clashing}>
+        <span class="sr-only">"You guess "</span>{guess_tag(value, is_clashing)}
+      </span>
     }
   </span>
 }

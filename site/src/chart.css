@@ -45,6 +45,8 @@ marker { overflow: visible; fill: var(--pencil); fill: context-stroke; }
 .tag { pointer-events: none; transition: translate 0.2s; }
 .tag rect { fill: #fffd; stroke: var(--graphite); stroke-width: 0.7; }
 .tag text { fill: var(--graphite); font-size: 14px; font-style: italic; font-weight: 700; }
+.clashing rect { fill: var(--red-ink); stroke: var(--red-ink); }
+.clashing text { fill: #fff; }
 
 .faded { opacity: 0.15; }
 .token.faded { opacity: 0.4; }

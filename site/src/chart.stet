@@ -8,7 +8,7 @@ import ./pencil_tray { guess_by_key }
 import ./session
 import ./signs { nickname }
 import ./study
-import ./wording { guess_aside, values_in_full }
+import ./wording { guess_aside, guess_tag, values_in_full }
 
 pub view Chart() {
   var layout = layout_for_window()
@@ -78,6 +78,7 @@ view Token(thread: Thread, layout: Layout) {
   live standing = study.standings.get(@sign)
   live is_known = thread.low == thread.high
   live guess = session.pencil.guess_at(@sign)
+  live aside = guess_aside(@guess, session.is_clashing(@sign))
   live rounding = if @is_known { 4 } else if @guess is none { 12 } else { 0 }
 
   <g
@@ -93,7 +94,7 @@ view Token(thread: Thread, layout: Layout) {
     role="button"
     tabindex="0"
     aria-pressed={study.pinned == @sign}
-    aria-label="{nickname(@sign)} is worth {values_in_full(session.possible[@sign])}{guess_aside(@guess)}"
+    aria-label="{nickname(@sign)} is worth {values_in_full(session.possible[@sign])}{@aside}"
     on.pointerenter={study.point_at(@sign)}
     on.pointerleave={study.point_at(none)}
     on.click={study.toggle_pin(@sign)}
@@ -120,10 +121,11 @@ view Token(thread: Thread, layout: Layout) {
 // A screen reader hears the guess from its sign.
 view Tag(thread: Thread, guess: Value, layout: Layout) {
   live at = layout.tag_point(thread, guess)
+  live is_clashing = session.is_clashing(thread.sign)
 
-  <g class="tag" style.translate="{@at.x}px {@at.y}px" data-sign={thread.sign} aria-hidden="true">
-    <rect x="-11" y="-8.5" width="22" height="17" rx="2"/>
-    <text>"{guess}?"</text>
+  <g class="tag" class.clashing={@is_clashing} style.translate="{@at.x}px {@at.y}px" data-sign={thread.sign} aria-hidden="true">
+    <rect x="-11.5" y="-8.5" width="23" height="17" rx="2"/>
+    <text>{guess_tag(guess, @is_clashing)}</text>
   </g>
 }
 

@@ -30,6 +30,7 @@ pub view Hand() {
 view HandCard(sign: Sign) {
   live values = session.possible[sign]
   live guess = session.pencil.guess_at(sign)
+  live is_clashing = session.is_clashing(sign)
   live can_translate = session.current.can_translate(sign)
   live can_play = session.current.can_play(sign)
   live verb = if @can_translate { "Translate " } else if @can_play { "Play " } else { "" }
@@ -48,7 +49,7 @@ view HandCard(sign: Sign) {
     class="plain"
     class.ready={@can_translate or @can_play}
     class.spent={session.current.phase == :translating and not @can_translate}
-    aria-label="{@verb}{nickname(sign)}, worth {values_in_full(@values)}{guess_aside(@guess)}"
+    aria-label="{@verb}{nickname(sign)}, worth {values_in_full(@values)}{guess_aside(@guess, @is_clashing)}"
     aria-describedby="forecast-{sign}"
     on.pointerenter={study.point_at(sign)}
     on.pointerleave={study.point_at(none)}
@@ -56,7 +57,7 @@ view HandCard(sign: Sign) {
     on.blur={study.point_at(none)}
     on.click={choose()}
   >
-    <Card sign={sign} values={@values} guess={@guess}/>
+    <Card sign={sign} values={@values} guess={@guess} is_clashing={@is_clashing}/>
     if @can_translate and is_deciphered(@values) {
       <span class="needless" id="forecast-{sign}">"teaches nothing"</span>
     } else {

@@ -2,7 +2,7 @@
 import widgets/tabs
 import ./chart { Chart }
 import ./cipher { deck_size }
-import ./entry { Entry }
+import ./entry { ClashList, Entry }
 import ./pencil_tray { PencilTray }
 import ./round_log { RoundLog }
 import ./session
@@ -38,7 +38,7 @@ pub view NotebookPage() {
             <PencilTray/>
             if study.subject is some(sign) { <div class="slip"><Entry sign={sign}/></div> }
           </div>
-          <div class="key"><Legend/></div>
+          <div class="key"><ClashList clashes={session.clashes}/><Legend/></div>
         }
         :rounds => <RoundLog/>
       }
@@ -77,7 +77,7 @@ view Legend() {
       <svg viewBox="0 0 24 24" aria-hidden="true">
         <rect x="2" y="2" width="20" height="20" stroke-dasharray="4 2.67" stroke-dashoffset="2"/>
       </svg>
-      "A dashed square has your guess on a tag, such as “5?”."
+      "A dashed square is guessed: “5?”, or “5?!” in a clash."
     </li>
     <li>
       <svg viewBox="0 0 24 24" aria-hidden="true">

@@ -284,13 +284,16 @@ test "the table has the lead, the wins and the scores that a referee would count
   expect tab.is_visible(final_verdict(Seat.all.filter(seat => scores[Int(seat)] == scores.max())))
 }
 
-test "each guess shows as a guess on the chart, in its entry and on its face-up card" {
+test "each guess and each clash shows on the chart, in its entry and on its face-up card" {
   set_time_limit(240s)
   tab = open_tab("/")
   for move, game in guessing_match(u32(each(110..112))) {
     show(tab, game)
     guesses = deck.filter_map(sign => game.pencil.guess_at(sign).map(value => (sign, value)))
-    expect tab.texts(css(".tag")) == guesses.map(((_, value)) => "{value}?")
+    clashing = clashing_signs(Notebook(game.your_evidence()), guesses)
+    marks = deck.map(sign => Text(if clashing.has(sign) { "?!" } else { "?" }))
+    expect tab.texts(css(".tag")) == guesses.map(((sign, value)) => "{value}{marks[sign]}")
+    expect tab.count(css(".key .clashes li")) == clashing.size / 2
     expect_just(tab, ".tag", guesses.map(((sign, _)) => ".tag[data-sign='{sign}']"))
     expect_just(
       tab,
@@ -306,13 +309,35 @@ test "each guess shows as a guess on the chart, in its entry and on its face-up 
       .filter(((sign, _)) => sign == subject)
       .map(((_, value)) => "You've penciled in {value}, which is only a guess.")
 
+    expect tab.count(css(".entry .clashes li")) == clashing.count(sign => sign == subject)
+    tab.press("escape")
+
     var cards = List<Text>()
     if game.phase == :revealed { continue }
     for sign in left_to_right.filter_map(seat => game.face_up(seat)) + game.your_hand() {
       cards.push(nickname(sign))
-      if game.pencil.guess_at(sign) is some(value) { cards.push("You guess {value}?") }
+      if game.pencil.guess_at(sign) is some(value) { cards.push("You guess {value}{marks[sign]}") }
     }
 
     expect tab.texts(css(".nickname, .hunch")) == cards
   }
+}
+
+// Has a sign once for each clash that it's in.
+fn clashing_signs(notebook: Notebook, guesses: [(Sign, Value)]) -> List<Sign> {
+  var signs = List<Sign>()
+  for (sign, value) in guesses {
+    for (other, other_value) in guesses {
+      does_agree = match notebook.compare(sign, other) {
+        :higher => value > other_value
+        :equal => value == other_value
+        :lower => value < other_value
+        :unknown => true
+      }
+
+      if not does_agree { signs.push(sign) }
+    }
+  }
+
+  signs
 }

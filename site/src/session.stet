@@ -1,6 +1,7 @@
 // The match that's being played, which is kept in the browser, and the player's notebook on it.
 import storage
 import ./cipher { Sign, Value }
+import ./clashes { find_clashes }
 import ./game { Game }
 import ./notebook { Notebook }
 import ./readings { is_deciphered, possible_by_sign }
@@ -17,8 +18,11 @@ pub live possible = possible_by_sign(@notes)
 pub live deciphered_count = @possible.count(values => is_deciphered(values))
 
 pub live pencil = @current.pencil
+pub live clashes = find_clashes(@pencil, @notes)
 
 pub live face_up = @current.face_up_cards()
+
+pub fn is_clashing(sign: Sign) -> Bool { @clashes.any(clash => clash.involves(sign)) }
 
 fn random_game() -> Game { Game(u32(Random.below(1 << 32))) }
 

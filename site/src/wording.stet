@@ -1,5 +1,6 @@
 // The sentences that the page builds from the state of the match.
 import ./cipher { Value, script_size }
+import ./clashes { Clash }
 import ./evidence { Round }
 import ./notebook { is_rising }
 import ./pencil { Erasure }
@@ -64,7 +65,26 @@ pub fn verdict(round: Round) -> Text {
 }
 
 // Ends a sign's spoken label, after what it's worth.
-pub fn guess_aside(guess: Value?) -> Text { guess.map(value => ", and you guess {value}") else "" }
+pub fn guess_aside(guess: Value?, is_clashing: Bool) -> Text {
+  value = guess else return ""
+  ", and you guess {value}{if is_clashing { ", which clashes" } else { "" }}"
+}
+
+pub fn guess_tag(guess: Value, is_clashing: Bool) -> Text {
+  if is_clashing { "{guess}?!" } else { "{guess}?" }
+}
+
+pub fn clash_sentence(clash: Clash) -> Text {
+  (first, second) = (nickname(clash.first.sign), nickname(clash.second.sign))
+  comparison = match clash.stated {
+    :higher => "{first} is worth more than {second}"
+    :lower => "{first} is worth less than {second}"
+    :equal => "{first} is worth the same as {second}"
+    :unknown => panic("a clash goes against a comparison")
+  }
+
+  "Your guesses {first} {clash.first.value} and {second} {clash.second.value} clash: {comparison}."
+}
 
 // What the newest guess, or the player's own rubbing out, has erased.
 pub fn pencil_news(erased: [Erasure]) -> Text {
