@@ -1,8 +1,10 @@
 // How the rivals think. Each choice is a pure function of what that rival is entitled to know.
-import ./cipher { Sign, Value, deck, deck_size }
+import ./cipher { Script, Sign, Value, all_values, deck, deck_size, script_size }
 import ./evidence { Evidence }
 import ./notebook { Notebook }
+import ./pencil { Pencil }
 import ./scoring { points }
+import ./sealing { Reading, right_reward, wrong_cost }
 
 // A rival's own cards and clues, the completed rounds, and how far the deal has gone. It has no
 // cipher, nobody else's hand or clues, and none of the cards in the round that's being played.
@@ -43,6 +45,51 @@ pub fn choose_card(outlook: Outlook, wager: Size) -> Sign {
 
   var planner = Planner(chances_of_winning(outlook), wager)
   outlook.hand[planner.best_play(0, outlook.wins, outlook.rounds_left).place]
+}
+
+// Takes the likeliest guess that's left in each script, for as long as one is likely to pay.
+pub fn choose_reading(evidence: Evidence) -> Reading {
+  notebook = Notebook(evidence)
+  possible = deck.map(sign => notebook.possible_values(sign))
+  var pencil = Pencil()
+  for script in Script.all {
+    var signs = Set<Sign>(), values = Set<Value>()
+    for hunch in hunches(script, notebook, possible).sorted_by(hunch => -hunch.chance) {
+      gain = hunch.chance * F64(right_reward) - (1.0 - hunch.chance) * F64(wrong_cost)
+      if gain <= 0.0 { break }
+      if signs.has(hunch.sign) or values.has(hunch.value) { continue }
+      signs.add(hunch.sign)
+      values.add(hunch.value)
+      pencil.guess(notebook, hunch.sign, hunch.value)
+    }
+  }
+
+  Reading(notebook, pencil)
+}
+
+data Hunch { sign: Sign, value: Value, chance: F64 }
+
+const balancing_passes = 20
+
+// Estimates the chance of each bead in a script. Each value belongs to one sign, and each sign has
+// one value, so the weights are scaled each way in turn until both add up to about 1.
+fn hunches(script: Script, notebook: Notebook, possible: [List<Value>]) -> List<Hunch> {
+  var found = List<Hunch>()
+  for sign in script.signs() {
+    for value in possible[sign] {
+      found.push(Hunch { sign, value, chance: plausibility(sign, value, notebook, possible) })
+    }
+  }
+
+  for _ in 0..balancing_passes {
+    var by_value = [0.0; script_size], by_sign = [0.0; deck_size]
+    for hunch in found { by_value[hunch.value - 1] += hunch.chance }
+    for edit hunch in found { hunch.chance /= by_value[hunch.value - 1] }
+    for hunch in found { by_sign[hunch.sign] += hunch.chance }
+    for edit hunch in found { hunch.chance /= by_sign[hunch.sign] }
+  }
+
+  found
 }
 
 // Guesses how likely each card in the hand is to win a round.

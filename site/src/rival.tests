@@ -31,3 +31,20 @@ test "a rival translates the card that it knows least about" {
   outlook = Outlook { hand: [wedge(7), star(5), tide(8)], evidence, wins: 0, rounds_left: 1 }
   expect choose_translation(outlook) == star(5)
 }
+
+test "a rival that knows nothing guesses nothing" {
+  expect choose_reading(Evidence {}).blank_count() == 27
+}
+
+test "a rival guesses at evens, and leaves one chance in four blank" {
+  // Two Wedge signs are left to be 8 and 9, and four Tide signs to be 6 to 9.
+  known = all_values[..7].map(wedge) + all_values[..5].map(tide)
+  reading = choose_reading(Evidence { clues: known.map(clue) })
+  expect (reading.deciphered_count(), reading.guessed_count()) == (12, 2)
+  expect [wedge(8), wedge(9)].all(sign => reading.mark(sign) is :guessed(8 | 9))
+}
+
+test "a rival takes a sign that keeps winning for the highest that it could be" {
+  rounds = [1, 3, 5, 7].map(low => played(star(9), wedge(Value(low)), tide(Value(low))))
+  expect choose_reading(Evidence { rounds }).mark(star(9)) == :guessed(9)
+}
