@@ -4,6 +4,7 @@ import ./company { Company }
 import ./deals { deal_count, rounds_in }
 import ./hand { Hand }
 import ./help { Odds, Primer }
+import ./last_step { ReadingCounts, Seal }
 import ./prompt { Prompt }
 import ./seats { Seat }
 import ./session
@@ -18,7 +19,7 @@ pub view CardTable() {
     <div class="cloth">
       <Places/>
       <Prompt/>
-      <Hand/>
+      if session.current.phase == :reading { <Seal/> } else { <Hand/> }
     </div>
   </section>
 }
@@ -35,6 +36,7 @@ view Places() {
     }
     if @phase == :translating { <div class="spot advice"><Primer/></div> }
     if @phase == :wagering { <div class="spot advice"><Odds/></div> }
+    if @phase == :reading { <div class="spot advice"><ReadingCounts/></div> }
   </div>
 }
 
@@ -44,7 +46,7 @@ view Progress() {
   live round = @rounds - @game.rounds_left() + (if @game.phase == :playing { 1 } else { 0 })
 
   <h2 class="progress">
-    "Deal {@game.deal} of {deal_count}"
+    if @game.phase == :reading { "The reading" } else { "Deal {@game.deal} of {deal_count}" }
     if @game.phase is :playing | :judged { " · Round {@round} of {@rounds}" }
   </h2>
 }
@@ -79,7 +81,12 @@ view Spot(seat: Seat) {
 
   if @face_up is some(sign) {
     <div class="played" class.highest={@is_highest == true} class.beaten={@is_highest == false}>
-      <Card sign={sign} values={session.possible[sign]} guess={session.pencil.guess_at(sign)} is_clashing={session.is_clashing(sign)}/>
+      <Card
+        sign={sign}
+        values={session.possible[sign]}
+        guess={session.pencil.guess_at(sign)}
+        is_clashing={session.is_clashing(sign)}
+      />
       if @is_highest == true { <span class="ribbon">"Highest"</span> }
     </div>
   } else if @game.phase == :scored {

@@ -123,7 +123,13 @@ view Tag(thread: Thread, guess: Value, layout: Layout) {
   live at = layout.tag_point(thread, guess)
   live is_clashing = session.is_clashing(thread.sign)
 
-  <g class="tag" class.clashing={@is_clashing} style.translate="{@at.x}px {@at.y}px" data-sign={thread.sign} aria-hidden="true">
+  <g
+    class="tag"
+    class.clashing={@is_clashing}
+    style.translate="{@at.x}px {@at.y}px"
+    data-sign={thread.sign}
+    aria-hidden="true"
+  >
     <rect x="-11.5" y="-8.5" width="23" height="17" rx="2"/>
     <text>{guess_tag(guess, @is_clashing)}</text>
   </g>

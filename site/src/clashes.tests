@@ -1,11 +1,11 @@
 import test_tabs { css }
-import ./sample_match { guess, open_at, saved_guesses }
+import ./sample_match { guess, guess_each, open_at, saved_guesses }
 
 with test_tabs
 
 test "a round confirms one guess and makes two clash, until one of them is changed" {
   tab = open_at(4, :playing)
-  for (name, value) in [("Mill", Value(1)), ("Gate", 5), ("Cross", 6)] { guess(tab, name, value) }
+  guess_each(tab, [("Mill", 1), ("Gate", 5), ("Cross", 6)])
 
   expect tab.count(css(".clashing, .clashes")) == 0
   expect tab.texts(css(".hand button:last-child :is(.nickname, .forecast)")) == ["Dart", "unsure"]

@@ -12,10 +12,12 @@ import ./notebook { Notebook }
 import ./pencil { Pencil }
 import ./rival { Outlook }
 import ./scoring { points }
+import ./sealing { Reading }
 import ./seats { BySeat, Seat, by_seat }
 
-// A deal goes through these in order, and between playing and judged once for each round.
-pub type Phase = translating | wagering | playing | judged | scored | revealed
+// A deal goes through these in order, and between playing and judged once for each round. Only
+// the last deal goes on to the last two.
+pub type Phase = translating | wagering | playing | judged | scored | reading | revealed
 
 pub type Game {
   seed: u32,
@@ -28,6 +30,8 @@ pub type Game {
   pub readonly leader: Seat,
   pub readonly phase: Phase,
   pub readonly pencil: Pencil = Pencil(),
+  // These are none until they're sealed, and in a match that ended before there were readings.
+  readings: BySeat<Reading>? = none,
 }
   // Every clue and every verdict of the match is true of its one cipher.
   claim every seat in Seat.all {
@@ -37,7 +41,8 @@ pub type Game {
   // The wagers and the rounds are as many as the phase says.
   claim @wagers.size == if @phase is :translating | :wagering { @deal - 1 } else { @deal }
   claim can_have_played(@phase, @rounds.size - rounds_before(@deal), rounds_in(@deal))
-  claim if @phase == :revealed { @deal == deal_count }
+  claim if @phase is :reading | :revealed { @deal == deal_count }
+  claim if @readings is not none { @phase == :revealed }
   // A scholar has a clue for each script and each deal, which always leaves a card to translate.
   claim every seat in Seat.all {
     @clues.at(seat).size == Script.all.size + if @phase == :translating { @deal - 1 } else { @deal }
@@ -61,6 +66,10 @@ pub type Game {
       and @wagers.starts_with(old @wagers)
       and every seat: Seat { @clues.at(seat).starts_with(old @clues.at(seat)) }
   }
+  // A match that's over stays as it ended.
+  claim every method {
+    if old @phase == :revealed { self == old self }
+  }
 
 pub Game is Json
 
@@ -69,7 +78,7 @@ fn can_have_played(phase: Phase, played: Int, in_deal: Int) -> Bool {
     :translating | :wagering => played == 0
     :playing => 0 <= played < in_deal
     :judged => 0 < played <= in_deal
-    :scored | :revealed => played == in_deal
+    :scored | :reading | :revealed => played == in_deal
   }
 }
 
@@ -249,14 +258,14 @@ pub fn Game.gather(edit self) {
   @phase = if is_last { :scored } else { :playing }
 }
 
-// Goes on to the next deal, or after the last one, to the inscription.
+// Goes on to the next deal, or after the last one, to the reading.
 pub fn Game.close_deal(edit self) {
   claim terminates
   claim never panics
   claim if old @phase != :scored {
     identical(self, old self)
   } else if old @deal == deal_count {
-    identical(self, Game { ..old self, phase: :revealed })
+    identical(self, Game { ..old self, phase: :reading })
   } else {
     @deal == (old @deal) + 1
       and @hands == deal_hands(@seed, @deal)
@@ -265,7 +274,7 @@ pub fn Game.close_deal(edit self) {
 
   if @phase != :scored { return }
   if @deal == deal_count {
-    @phase = :revealed
+    @phase = :reading
   } else {
     @deal += 1
     @hands = deal_hands(@seed, @deal)
@@ -289,6 +298,20 @@ pub fn Game.rub_out(edit self, sign: Sign) {
 
   if @phase == :revealed { return }
   @pencil.rub_out(sign)
+}
+
+// Each scholar seals a reading, and that ends the match.
+pub fn Game.seal(edit self) {
+  claim if old @phase == :reading {
+    identical(self, Game { ..old self, phase: :revealed, readings: @readings })
+      and every seat: Seat { @reading_of(seat) == (old self).next_reading(seat) }
+  } else {
+    identical(self, old self)
+  }
+
+  if @phase != :reading { return }
+  @readings = by_seat(seat => @next_reading(seat))
+  @phase = :revealed
 }
 
 pub fn Game.can_translate(self, sign: Sign) -> Bool {
@@ -370,6 +393,14 @@ fn Game.rival_card(self, seat: Seat) -> Sign {
   rival.choose_card(@outlook(seat), wager)
 }
 
+fn Game.next_reading(self, seat: Seat) -> Reading {
+  if seat == :you {
+    Reading(Notebook(@your_evidence()), @pencil)
+  } else {
+    rival.choose_reading(@outlook(seat).evidence)
+  }
+}
+
 fn Game.outlook(self, seat: Seat) -> Outlook {
   Outlook {
     hand: @hands.at(seat),
@@ -403,6 +434,7 @@ pub proof fn secrets_stay_hidden(a: Game, b: Game, seat: Seat, sign: Sign, deal:
   claim a.can_translate(sign) == b.can_translate(sign) and a.can_play(sign) == b.can_play(sign)
   claim a.judged_round() == b.judged_round() and a.rounds_left() == b.rounds_left()
   claim a.inscription() is none and b.inscription() is none
+  claim a.reading_of(seat) is none and b.reading_of(seat) is none
   claim (a.face_up(seat) is none) == (b.face_up(seat) is none)
   claim if a.phase != :playing { a.face_up(seat) == b.face_up(seat) }
   claim if every other: Seat { a.face_up(other) == b.face_up(other) } {
@@ -467,6 +499,12 @@ pub fn Game.inscription(self) -> Cipher? {
   if @phase == :revealed { @cipher } else { none }
 }
 
+pub fn Game.reading_of(self, seat: Seat) -> Reading? {
+  claim if result is not none { @phase == :revealed }
+
+  (try @readings).at(seat)
+}
+
 pub fn Game.rounds_left(self) -> Size { rounds_before(@deal) + rounds_in(@deal) - @rounds.size }
 
 // ---- The score ----
@@ -497,14 +535,14 @@ spec fn Game.rounds_of(self, deal: Deal) -> [Round] {
 
 // A deal counts once its last round has been cleared from the table.
 spec fn Game.is_scored(self, deal: Deal) -> Bool {
-  deal < @deal or (deal == @deal and @phase is :scored | :revealed)
+  deal < @deal or (deal == @deal and @phase is :scored | :reading | :revealed)
 }
 
 pub fn Game.scored_deals(self) -> List<Deal> {
   claim every index, deal in result { deal == index + 1 }
   claim every deal: Deal { @is_scored(deal) == (deal <= result.size) }
 
-  count = if @phase is :scored | :revealed { @deal } else { @deal - 1 }
+  count = if @phase is :scored | :reading | :revealed { @deal } else { @deal - 1 }
   List.filled_by(count, index => Deal(index + 1))
 }
 
@@ -520,9 +558,20 @@ spec fn Game.earned(self, seat: Seat, deal: Deal) -> Int {
 
 pub fn Game.score_of(self, seat: Seat) -> Int {
   claim never panics
-  claim result == @earned(seat, 1) + @earned(seat, 2) + @earned(seat, 3) + @earned(seat, 4)
+  claim result
+    == @earned(seat, 1)
+      + @earned(seat, 2)
+      + @earned(seat, 3)
+      + @earned(seat, 4)
+      + @reading_points(seat)
 
-  @scored_deals().sum(deal => @points_of(seat, deal))
+  @scored_deals().sum(deal => @points_of(seat, deal)) + @reading_points(seat)
+}
+
+fn Game.reading_points(self, seat: Seat) -> Int {
+  claim result == if @reading_of(seat) is some(reading) { reading.points(@cipher) } else { 0 }
+
+  (@readings else return 0).at(seat).points(@cipher)
 }
 
 // Everyone who has the top score.

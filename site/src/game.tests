@@ -90,6 +90,7 @@ test "a move that's out of turn, or isn't allowed, changes nothing" {
   var game = copy before
   game.gather()
   game.close_deal()
+  game.seal()
   game.wager(5)
   for sign in deck.filter(sign => not before.your_hand().has(sign)) {
     game.translate(sign)
@@ -158,9 +159,46 @@ test "scholars with equal scores share first place" {
   expect game_at(1, 1, :scored).front_runners() == [:you, :vance]
 }
 
-test "guessing changes no clue, wager, round or card of a match" {
+test "guessing changes no clue, wager, round, card or rival's reading" {
   seed = u32(each(0..2))
   guessed = guessing_match(seed)
   expect guessed.any(game => deck.count(sign => game.pencil.guess_at(sign) is not none) > 10)
-  expect guessed.map(game => Game { ..game, pencil: Pencil() }) == random_match(seed)
+  plain = random_match(seed)
+  expect guessed.size == plain.size
+  for move, game in guessed {
+    expect Game { ..game, pencil: Pencil(), readings: plain[move].readings } == plain[move]
+    expect seats.rivals.all(seat => game.reading_of(seat) == plain[move].reading_of(seat))
+  }
+}
+
+test "over 100 matches, each rival's guesses gain it at least 2 points a match" {
+  set_time_limit(240s)
+  endings = List.filled_by(100, seed => random_match(u32(seed)).last() else panic("a match ends"))
+  for seat in seats.rivals {
+    gain = endings.sum(game => {
+      reading = game.reading_of(seat) else panic("the readings are sealed")
+      deck.sum(sign => match reading.mark(sign) {
+        :guessed(value) => if value == game.cipher.value(sign) { 2 } else { -1 }
+        else => 0
+      })
+    })
+
+    expect gain >= 2 * 100
+  }
+}
+
+test "the readings can change who wins a match" {
+  expect List
+    .filled_by(8, seed => guessing_match(u32(seed)).reversed())
+    .any(states => states[0].front_runners() != states[1].front_runners())
+}
+
+test "a saved match is refused if it has readings too soon, or a value twice in a script" {
+  saved = json.encode(game_at(1, 4, :revealed))
+  (honest, forged) = each(
+    (`"revealed"`, `"reading"`),
+    (`"marks":["blank"`, `"marks":[{"guessed":2}`),
+    (`"guesses":[null,null`, `"guesses":[5,5`),
+  )
+  expect json.try_decode<Game>(saved.replace(honest, forged)) is none
 }

@@ -19,9 +19,10 @@ test "a fresh match can be played to its end" {
     }
 
     expect tab.count(css(".hand button")) == 2
-    tab.click(if rounds == 7 { "Reveal the inscription" } else { "Next deal" })
+    tab.click(if rounds == 7 { "On to the reading" } else { "Next deal" })
   }
 
+  tab.click("Seal my reading")
   expect Set.of(tab.texts(css(".carving text"))).size == 27
 }
 
@@ -117,7 +118,7 @@ test "the match goes on when the browser won't save it" {
 
 test "nothing sticks out of a small phone" {
   set_time_limit(120s)
-  tab = open_at(4, each(Phase.wagering, Phase.judged, Phase.revealed))
+  tab = open_at(4, each(Phase.wagering, Phase.judged, Phase.reading, Phase.revealed))
   tab.resize(340, 700)
   wait(1s)
   expect not tab.overflows_horizontally(css("html"))

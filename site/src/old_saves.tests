@@ -1,5 +1,6 @@
 // The sample match, as the page saved it before there were guesses or readings.
 import test_tabs { BrowserTab, css, open_blank_tab }
+import ./sample_match { score_row }
 
 with test_tabs
 
@@ -13,10 +14,15 @@ fn open_saved(saved: Str) -> BrowserTab {
   tab
 }
 
-test "a match that was saved at the last deal's scores goes on" {
+test "a match that was saved at the last deal's scores goes on to the reading" {
   tab = open_saved(at_last_scores)
   expect tab.is_visible("Deal 4 is over.")
   expect tab.texts(css(".score")) == ["42 points", "34 points", "41 points"]
+  tab.click("On to the reading")
+  expect tab.texts(css(".counts dd")) == ["12", "0", "15"] and tab.count(css(".stele")) == 0
+  tab.click("Seal my reading")
+  expect score_row(tab, "Reading").starts_with("24 12 right, 0 wrong |")
+  expect tab.texts(css(".total"))[0] == "58"
 }
 
 test "a match that was finished keeps its totals and its winner, and has no Reading row" {

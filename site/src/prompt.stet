@@ -2,6 +2,7 @@
 import ./deals { deal_count, rounds_in }
 import ./findings { findings }
 import ./scoring { exact_bonus, near_bonus }
+import ./sealing { right_reward, wrong_cost }
 import ./seats { Seat }
 import ./session
 import ./wording { settled_news, verdict }
@@ -22,7 +23,7 @@ pub view Prompt() {
         if @game.rounds_left() == 0 { "Score the deal" } else { "Next round" }
       </button>
       :scored => <button class="primary" autofocus on.click={session.close_deal()}>
-        if @game.deal == deal_count { "Reveal the inscription" } else { "Next deal" }
+        if @game.deal == deal_count { "On to the reading" } else { "Next deal" }
       </button>
       else => {}
     }
@@ -56,10 +57,17 @@ view Message() {
       <h3>{verdict(round)}</h3>
       <p>{findings(session.evidence)}</p>
     }
-    :scored | :revealed => {
+    :scored => {
       <h3>"Deal {@game.deal} is over."</h3>
       <p>
         "A point for each win, plus {exact_bonus} for an exact wager or {near_bonus} for one off."
+      </p>
+    }
+    :reading | :revealed => {
+      <h3>"Stake your reading of the inscription."</h3>
+      <p>
+        "Each right sign earns {right_reward} points, each wrong one costs {wrong_cost}, and a blank "
+        "earns nothing. Until you seal, you can still guess any open sign in your notebook."
       </p>
     }
   }

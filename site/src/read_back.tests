@@ -6,7 +6,7 @@ import ./evidence { Round }
 import ./forecast { forecast }
 import ./game { Game }
 import ./notebook { Comparison, Notebook }
-import ./sample_match { show }
+import ./sample_match { score_row, show }
 import ./samples { guessing_match, random_match }
 import ./seats { Seat }
 import ./signs { nickname }
@@ -42,8 +42,8 @@ test "each card has the notebook's label, gauge and forecast" {
     shown = left_to_right.filter_map(seat => game.face_up(seat))
     expect tab.texts(css(".spot .nickname")) == names(shown)
     expect tab.texts(css(".hand .nickname"))
-      == if game.phase == :revealed { [] } else { names(hand) }
-    if game.phase == :revealed { continue }
+      == if game.phase is :reading | :revealed { [] } else { names(hand) }
+    if game.phase is :reading | :revealed { continue }
 
     places = left_to_right
         .filter(seat => game.face_up(seat) is not none)
@@ -244,7 +244,7 @@ test "the inscription has the match's key, and gilds just the signs that were de
 test "the table has the lead, the wins and the scores that a referee would count from the key" {
   set_time_limit(240s)
   tab = open_tab("/")
-  states = random_match(u32(each(80..84)))
+  states = guessing_match(u32(each(80..84)))
   key = states[states.size - 1].inscription() else panic("the match is over")
   var wins = [0; 3], scores = [0; 3], leader = Seat.okoro
   for game in states[..states.size - 1] {
@@ -279,7 +279,19 @@ test "the table has the lead, the wins and the scores that a referee would count
       == left_to_right.map(seat => scores[Int(seat)].with_noun("point", "points"))
   }
 
-  show(tab, states[states.size - 1])
+  ending = states[states.size - 1]
+  show(tab, ending)
+  var cells = List<Text>()
+  for seat in Seat.all {
+    reading = ending.reading_of(seat) else panic("the readings are sealed")
+    hits =
+      deck.filter_map(sign => reading.mark(sign).value().map(value => value == key.value(sign)))
+    (right, wrong) = (hits.count(is_hit => is_hit), hits.count(is_hit => not is_hit))
+    scores[Int(seat)] += 2 * right - wrong
+    cells.push("{2 * right - wrong} {right} right, {wrong} wrong")
+  }
+
+  expect score_row(tab, "Reading") == cells.join(" | ")
   expect tab.texts(css(".total")) == scores.map(score => "{score}")
   expect tab.is_visible(final_verdict(Seat.all.filter(seat => scores[Int(seat)] == scores.max())))
 }
@@ -312,8 +324,8 @@ test "each guess and each clash shows on the chart, in its entry and on its face
     expect tab.count(css(".entry .clashes li")) == clashing.count(sign => sign == subject)
     tab.press("escape")
 
+    if game.phase is :reading | :revealed { continue }
     var cards = List<Text>()
-    if game.phase == :revealed { continue }
     for sign in left_to_right.filter_map(seat => game.face_up(seat)) + game.your_hand() {
       cards.push(nickname(sign))
       if game.pencil.guess_at(sign) is some(value) { cards.push("You guess {value}{marks[sign]}") }

@@ -7,8 +7,8 @@ import ./seats { Seat }
 import ./session
 import ./wording { final_verdict }
 
-// The row of totals has no deal.
-data Row { title: Text, deal: Deal? }
+// The rows for the reading and the totals have no deal.
+data Row { title: Text, deal: Deal? = none, is_reading: Bool = false }
 Row is fields.Fields
 
 pub view Results() {
@@ -23,9 +23,14 @@ pub view Results() {
   </section>
 }
 
+fn rows_for(game: Game) -> List<Row> {
+  var rows = game.scored_deals().map(deal => Row { title: "Deal {deal}", deal })
+  if game.reading_of(:you) is not none { rows.push(Row { title: "Reading", is_reading: true }) }
+  rows + [Row { title: "Total" }]
+}
+
 view ScoreSheet(game: Game) {
-  live rows = game.scored_deals().map(deal => Row { title: "Deal {deal}", deal })
-    + [Row { title: "Total", deal: none }]
+  live rows = rows_for(game)
   live columns = [data_table.column("title", "Points", sortable: false)] + Seat.all.map(
     seat => data_table.column(seat.name, seat.title, sortable: false, has_data: false)
   )
@@ -35,6 +40,7 @@ view ScoreSheet(game: Game) {
     view cell(row, field) {
       match (Seat.from_name(field), row.deal) {
         (none, _) => "{row.title}"
+        (some(seat), none) if row.is_reading => <ReadingScore game={game} seat={seat}/>
         (some(seat), none) => <b class="total">"{game.score_of(seat)}"</b>
         (some(seat), some(deal)) => <DealScore game={game} seat={seat} deal={deal}/>
       }
@@ -47,4 +53,12 @@ view DealScore(game: Game, seat: Seat, deal: Deal) {
 
   <b>"{game.points_of(seat, deal)}"</b>
   <small>" won {game.wins_of(seat, deal)}, wagered {wager}"</small>
+}
+
+view ReadingScore(game: Game, seat: Seat) {
+  reading = game.reading_of(seat) else return
+  secret = game.inscription() else return
+
+  <b>"{reading.points(secret)}"</b>
+  <small>" {reading.right_count(secret)} right, {reading.wrong_count(secret)} wrong"</small>
 }

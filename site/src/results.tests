@@ -5,8 +5,9 @@ with test_tabs
 
 test "the inscription is revealed only at the end, and gives every sign's value" {
   tab = open_at(4, :scored)
+  tab.click("On to the reading")
   expect tab.count(css(".stele")) == 0
-  tab.click("Reveal the inscription")
+  tab.click("Seal my reading")
 
   lines = tab.texts(css(".verse :is(.carving text, .numeral)"))
     .chunks(4)
@@ -24,7 +25,7 @@ test "the inscription is revealed only at the end, and gives every sign's value"
   expect tab.is_visible("The {gilded.size} signs that you deciphered are gilded.")
 }
 
-test "the score sheet adds up each deal" {
+test "the score sheet adds up each deal and the reading" {
   tab = open_at(4, :revealed)
   expect tab.is_visible("Okoro wins the match.")
   expect tab.texts(css(".results tbody :is(th, td)")).chunks(4).list().map(row => row.join(" | "))
@@ -33,15 +34,17 @@ test "the score sheet adds up each deal" {
       "Deal 2 | 4 won 1, wagered 2 | 12 won 2, wagered 2 | 12 won 2, wagered 2",
       "Deal 3 | 12 won 2, wagered 2 | 12 won 2, wagered 2 | 13 won 3, wagered 3",
       "Deal 4 | 6 won 3, wagered 2 | 13 won 3, wagered 3 | 4 won 1, wagered 2",
-      "Total | 34 | 42 | 41",
+      "Reading | 24 12 right, 0 wrong | 40 21 right, 2 wrong | 33 19 right, 5 wrong",
+      "Total | 58 | 82 | 74",
     ]
 }
 
 test "the list of rounds gains the true values once they're revealed" {
   tab = open_at(4, :scored)
   tab.click("Rounds")
+  tab.click("On to the reading")
   expect tab.count(css(".true-value")) == 0
-  tab.click("Reveal the inscription")
+  tab.click("Seal my reading")
   expect tab.texts(css(".true-value"))[..3] == ["3", "9", "5"]
 }
 

@@ -31,7 +31,8 @@ pub fn step(edit game: Game) {
     :wagering => game.wager(2)
     :playing => game.play(hand[0])
     :judged => game.gather()
-    :scored | :revealed => game.close_deal()
+    :scored => game.close_deal()
+    :reading | :revealed => game.seal()
   }
 }
 

@@ -8,7 +8,8 @@ import ./evidence { Clue, Round }
 import ./game { Game, Phase }
 import ./pencil { Pencil }
 import ./sample_match { show }
-import ./samples { random_match }
+import ./samples { guessing_match }
+import ./sealing { Reading }
 import ./search { find_key }
 import ./seats { BySeat, Seat, rivals }
 
@@ -26,6 +27,7 @@ data Save {
   leader: Seat,
   phase: Phase,
   pencil: Pencil,
+  readings: BySeat<Reading>?,
 }
 
 Save is Json
@@ -82,7 +84,7 @@ test "until the end, no word on the page depends on a secret" {
   seed = each(90..93)
   var rng = random.new(seed)
   tab = open_tab("/")
-  for move, game in random_match(u32(seed)) {
+  for move, game in guessing_match(u32(seed)) {
     subject = deck[move % deck.size]
     show(tab, game)
     real = words_on(tab, subject)
@@ -109,9 +111,9 @@ fn looks_of(tab: BrowserTab, element: Str) -> List<Text> {
 
 test "nor does any color, shape or place" {
   set_time_limit(240s)
-  phase = each(Phase.playing, Phase.judged)
-  game =
-    random_match(93).last_where(state => state.phase == phase) else panic("a match has each phase")
+  phase = each(Phase.playing, Phase.judged, Phase.reading)
+  game = guessing_match(93).last_where(state => state.phase == phase)
+    else panic("a match has each phase")
   var rng = random.new(93)
   tab = open_tab("/")
   show(tab, game)

@@ -41,6 +41,7 @@ pub fn guess(sign: Sign, value: Value) { make_move(game => game.guess(sign, valu
 pub fn rub_out(sign: Sign) { make_move(game => game.rub_out(sign)) }
 pub fn gather() { make_move(game => game.gather()) }
 pub fn close_deal() { make_move(game => game.close_deal()) }
+pub fn seal() { make_move(game => game.seal()) }
 
 // `seen` is the match that the player chose to leave.
 pub fn start_over(seen: Game) { save_in_place_of(seen, random_game()) }

@@ -27,7 +27,7 @@ fn press(tab: BrowserTab, button: Str) {
 test "a button changes the saved match just when that's the one shown, and else the tab catches up" {
   set_time_limit(240s)
   phase = Phase.all[each(0..Phase.all.size)]
-  shown = game_at(1, if phase == :revealed { 4 } else { 1 }, phase)
+  shown = game_at(1, if phase is :reading | :revealed { 4 } else { 1 }, phase)
   tab = open_tab("/")
   show(tab, shown)
   for button in buttons(tab) {
@@ -51,9 +51,10 @@ test "a button changes the saved match just when that's the one shown, and else 
   }
 }
 
-// The next point at which the same buttons are on the table. After the end, that's a new match.
+// The next point at which the same buttons are on the table. After the last deal, that's a new
+// match.
 fn same_phase_again(game: Game) -> Game {
-  if game.phase == :revealed { return Game(2) }
+  if game.phase is :reading | :revealed { return Game(2) }
   var later = copy game
   step(edit later)
   while later.phase != game.phase { step(edit later) }

@@ -4,6 +4,7 @@ import ./clashes { Clash }
 import ./evidence { Round }
 import ./notebook { is_rising }
 import ./pencil { Erasure }
+import ./sealing { right_reward, wrong_cost }
 import ./seats { Seat }
 import ./signs { nickname }
 
@@ -119,6 +120,14 @@ pub fn settled_news(erased: [Erasure]) -> Text {
 pub fn wager_outcome(wager: Size, wins: Size) -> Text {
   if wins == wager { return "Exactly right" }
   if wins > wager { "{wins - wager} too many" } else { "{wager - wins} too few" }
+}
+
+// What a reading would earn for sure, and how much more it could gain or lose.
+pub fn stakes(deciphered: Int, guessed: Int) -> Text {
+  sure = "Your deciphered signs will earn {deciphered * right_reward} points."
+  if guessed == 0 { return "{sure} You have no guesses at stake." }
+  "{sure} Your {guessed.with_noun("guess", "guesses")} could add up to {guessed * right_reward}, "
+    + "or cost up to {guessed * wrong_cost}."
 }
 
 pub fn final_verdict(winners: [Seat]) -> Text {
