@@ -31,5 +31,5 @@ test "a match that was finished keeps its totals and its winner, and has no Read
     == ["Deal 1", "Deal 2", "Deal 3", "Deal 4", "Total"]
   expect tab.texts(css(".total")) == ["34", "42", "41"]
   expect tab.is_visible("Okoro wins the match.")
-  expect tab.count(css(".gilded")) == 12
+  expect tab.count(css(".gilded")) == 12 and tab.count(css(".correction, .stele [role='tab']")) == 0
 }

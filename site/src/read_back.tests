@@ -1,14 +1,15 @@
 // Reads the page back after every move of matches that are played at random. What it should show is
 // worked out here from the notebook and the rounds, without the helpers that the views use.
+import json { Json }
 import test_tabs { BrowserTab, css, open_tab }
 import ./cipher { Sign, Value, all_values, deck }
-import ./evidence { Round }
+import ./evidence { Clue, Evidence, Round }
 import ./forecast { forecast }
 import ./game { Game }
 import ./notebook { Comparison, Notebook }
 import ./sample_match { score_row, show }
 import ./samples { guessing_match, random_match }
-import ./seats { Seat }
+import ./seats { BySeat, Seat }
 import ./signs { nickname }
 import ./wording { final_verdict, listed, values_in_full }
 
@@ -239,6 +240,49 @@ test "the inscription has the match's key, and gilds just the signs that were de
     expect tab.texts(css(".gilded text")) == names(gilded)
     expect tab.is_visible("The {gilded.size} signs that you deciphered are gilded.")
   }
+}
+
+test "the stele shows each scholar's reading, which keeps to that scholar's notebook" {
+  set_time_limit(240s)
+  tab = open_tab("/")
+  for seed in 120..126 {
+    game = guessing_match(u32(seed)).last() else panic("a match has an end")
+    key = game.inscription() else panic("the match is over")
+    show(tab, game)
+    for index, seat in Seat.all {
+      tab.click(css(".stele [role='tab']:nth-of-type({index + 1})"))
+      reading = game.reading_of(seat) else panic("the readings are sealed")
+      notebook = Notebook(evidence_of(game, seat))
+      var marks = List<Text>()
+      for sign in deck {
+        (beads, place) = (notebook.possible_values(sign), ".verse [data-sign='{sign}']")
+        if beads.size == 1 { marks.push("{place} .gilded") }
+        if seat == :you and beads.size > 1 {
+          expect reading.mark(sign).value() == game.pencil.guess_at(sign)
+        }
+
+        :guessed(guess) = reading.mark(sign) else continue
+        expect beads.has(guess)
+        if guess == key.value(sign) {
+          marks.push("{place} .correction:not(.wrong)")
+        } else {
+          marks.push("{place} .correction.wrong")
+          expect tab.texts(css("{place} .wrong text")) == ["{guess}"]
+        }
+      }
+
+      expect_just(tab, ".gilded, .correction", marks)
+    }
+  }
+}
+
+// Only the save has a rival's clues.
+data SavedClues { clues: BySeat<List<Clue>> }
+SavedClues is Json
+
+fn evidence_of(game: Game, seat: Seat) -> Evidence {
+  saved = json.decode<SavedClues>(json.encode(game))
+  Evidence { clues: saved.clues.at(seat), rounds: game.rounds }
 }
 
 test "the table has the lead, the wins and the scores that a referee would count from the key" {

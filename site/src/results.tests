@@ -1,5 +1,5 @@
-import test_tabs { css }
-import ./sample_match { open_at }
+import test_tabs { BrowserTab, css }
+import ./sample_match { guess_each, open_at }
 
 with test_tabs
 
@@ -23,6 +23,35 @@ test "the inscription is revealed only at the end, and gives every sign's value"
   gilded = tab.texts(css(".gilded text"))
   expect gilded.has("Bow") and gilded.has("Sail") and not gilded.has("Twins")
   expect tab.is_visible("The {gilded.size} signs that you deciphered are gilded.")
+}
+
+fn ticked(tab: BrowserTab) -> List<Text> {
+  tab.texts(css(".carving:has(+ .correction:not(.wrong)) text"))
+}
+
+// Each wrong guess's sign and guessed value, from the top of the stele down.
+fn crossed(tab: BrowserTab) -> Text {
+  tab.texts(css(".carving:has(+ .wrong) text, .wrong text")).join(" ")
+}
+
+test "the stele gilds only deciphered signs, and marks each scholar's guesses" {
+  tab = open_at(4, :reading)
+  guess_each(tab, [("Gate", 7), ("Cross", 4), ("Ladle", 7), ("Knot", 2), ("Shell", 1)])
+  tab.click("Seal my reading")
+  expect tab.count(css(".gilded")) == 12
+  expect ticked(tab) == ["Cross", "Gate", "Ladle"] and crossed(tab) == "Knot 2 Shell 1"
+  expect tab.has_text(css(".stele figcaption"), "You took Shell for 1 and Knot for 2.")
+
+  tab.click("Okoro's")
+  expect tab.count(css(".gilded")) == 16
+  expect tab.is_visible("The 16 signs that Okoro deciphered are gilded.")
+  expect ticked(tab) == ["Tent", "Rake", "Cross", "Jar", "Tree"]
+  expect crossed(tab) == "Fish 2 Twins 3"
+  expect tab.has_text(css(".stele figcaption"), "Okoro took Fish for 2 and Twins for 3.")
+
+  tab.press("right")
+  expect tab.is_visible("The 12 signs that Vance deciphered are gilded.")
+  expect crossed(tab) == "Crane 4 Kite 1 Rake 1 Fish 1 Twins 5"
 }
 
 test "the score sheet adds up each deal and the reading" {

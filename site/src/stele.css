@@ -1,5 +1,7 @@
 .stele { margin: 0; outline: none; animation: rise 0.9s ease-out; }
-svg { display: block; width: 100%; max-height: max(34rem, 100dvh - 7rem); }
+svg { display: block; width: 100%; max-height: max(32rem, 100dvh - 11.5rem); }
+figure, .face, p { margin: 0; padding: 0; }
+.stele :global([role="tablist"]) { justify-content: center; margin-bottom: 0.4rem; }
 figcaption { margin-top: 0.3rem; color: var(--dim-sand); font-size: 0.92rem; text-align: center; }
 
 .stone { stroke: #8b7048; stroke-width: 5; stroke-linejoin: round; }
@@ -13,6 +15,11 @@ text { fill: #3d2a12; dominant-baseline: central; text-anchor: middle; }
 .carving rect { fill: #fff3; }
 .carving text { font-size: 12px; }
 .gilded rect { fill: #ffd96e; stroke: #a87715; stroke-width: 1.5; }
+
+.correction circle { fill: #22633a; }
+.correction rect { fill: var(--red-ink); }
+.correction path { fill: none; stroke: #fff; stroke-linecap: round; stroke-linejoin: round; stroke-width: 2.2; }
+.correction text { fill: #fff; font-size: 18px; font-weight: 700; }
 
 /* The dust is brushed from one line after another. */
 .verse { animation: brush 0.8s calc(0.3s + var(--line) * 0.35s) backwards; }

@@ -1,9 +1,12 @@
 // The full inscription: a counting song, with each line's number carved in all three scripts.
+import widgets/tabs
 import ./cards { Strokes }
 import ./cipher { Cipher, Sign, Value, all_values, deck, script_of }
-import ./readings { is_deciphered }
+import ./sealing { Mark, Reading }
+import ./seats { Seat }
 import ./session
 import ./signs { nickname }
+import ./wording { gilding_caption, guesses_caption }
 
 table verse(value: Value) -> Str {
   1 => "One lamp, when the day is done."
@@ -20,7 +23,31 @@ table verse(value: Value) -> Str {
 const outline = "M14 650L8 400L17 372L9 350L12 130Q30 14 270 6Q420 8 476 52L482 80L512 92Q528 112 528 140L532 470L522 492L531 520L527 650Z"
 
 pub view Stele(secret: Cipher) {
-  <figure class="stele" tabindex="-1" autofocus>
+  var scholar = Seat.you
+
+  <div class="stele" tabindex="-1" autofocus>
+    if session.current.reading_of(@scholar) is some(reading) {
+      <tabs.Tabs
+        id="readings"
+        aria-label="Readings"
+        items={Seat.all}
+        selected={@scholar}
+        on.select={@scholar = value}
+      >
+        view label(seat) { if seat == :you { "Your reading" } else { "{seat.title}'s" } }
+      </tabs.Tabs>
+      <tabs.Panel id="readings" class="face">
+        <Inscription secret={secret} scholar={@scholar} reading={reading}/>
+      </tabs.Panel>
+    } else {
+      // This match ended before there were readings, so there's only the notebook to gild from.
+      <Inscription secret={secret} scholar={:you} reading={Reading(session.notes, session.pencil)}/>
+    }
+  </div>
+}
+
+view Inscription(secret: Cipher, scholar: Seat, reading: Reading) {
+  <figure>
     <svg viewBox="0 0 540 656" role="group" aria-label="The full inscription">
       <Stone/>
       <text class="heading" x="270" y="62">"The Song of the Table"</text>
@@ -28,14 +55,20 @@ pub view Stele(secret: Cipher) {
         <g class="verse" transform="translate(0 {64 + value * 60})" style.--line={value}>
           <path class="groove" d="M34-28H506"/>
           for place, sign in deck.filter(sign => secret.value(sign) == value) key sign {
-            <g transform="translate({62 + place * 58} 0)"><Carving sign={sign}/></g>
+            <g transform="translate({62 + place * 58} 0)" data-sign={sign}>
+              <Carving sign={sign} mark={reading.mark(sign)}/>
+              if reading.mark(sign) is :guessed(guess) { <Correction guess={guess} truth={value}/> }
+            </g>
           }
           <text class="numeral" x="232">"{value}"</text>
           <text class="words" x="260">{verse(value)}</text>
         </g>
       }
     </svg>
-    <figcaption>"The {session.deciphered_count} signs that you deciphered are gilded."</figcaption>
+    <figcaption>
+      <p>{gilding_caption(scholar, reading.deciphered_count())}</p>
+      if reading.guessed_count() > 0 { <p>{guesses_caption(scholar, reading, secret)}</p> }
+    </figcaption>
   </figure>
 }
 
@@ -57,10 +90,32 @@ view Stone() {
   />
 }
 
-view Carving(sign: Sign) {
-  <g class="carving {script_of(sign).name}" class.gilded={is_deciphered(session.possible[sign])}>
+view Carving(sign: Sign, mark: Mark) {
+  <g class="carving {script_of(sign).name}" class.gilded={mark is :deciphered(_)}>
     <rect x="-26" y="-24" width="52" height="52" rx="7"/>
     <g transform="translate(0 -5) scale(1.25)"><Strokes sign={sign}/></g>
     <text y="20">{nickname(sign)}</text>
+  </g>
+}
+
+// A tick for a right guess, or a cross and the value that was guessed.
+view Correction(guess: Value, truth: Value) {
+  live is_right = guess == truth
+
+  <g
+    class="correction"
+    class.wrong={not @is_right}
+    transform="translate(15 -20)"
+    role="img"
+    aria-label={if @is_right { "Guessed right" } else { "Wrongly guessed to be {guess}" }}
+  >
+    if @is_right {
+      <circle cx="5" r="10"/>
+      <path d="M0 0l3.5 4l6.5-8"/>
+    } else {
+      <rect x="-15" y="-10" width="31" height="20" rx="3"/>
+      <path d="M-10-4l8 8m0-8l-8 8"/>
+      <text x="8">"{guess}"</text>
+    }
   </g>
 }

@@ -1,10 +1,10 @@
 // The sentences that the page builds from the state of the match.
-import ./cipher { Value, script_size }
+import ./cipher { Cipher, Value, deck, script_size }
 import ./clashes { Clash }
 import ./evidence { Round }
 import ./notebook { is_rising }
 import ./pencil { Erasure }
-import ./sealing { right_reward, wrong_cost }
+import ./sealing { Reading, right_reward, wrong_cost }
 import ./seats { Seat }
 import ./signs { nickname }
 
@@ -128,6 +128,22 @@ pub fn stakes(deciphered: Int, guessed: Int) -> Text {
   if guessed == 0 { return "{sure} You have no guesses at stake." }
   "{sure} Your {guessed.with_noun("guess", "guesses")} could add up to {guessed * right_reward}, "
     + "or cost up to {guessed * wrong_cost}."
+}
+
+pub fn gilding_caption(scholar: Seat, deciphered: Int) -> Text {
+  who = if scholar == :you { "you" } else { scholar.title }
+  "The {deciphered} signs that {who} deciphered are gilded."
+}
+
+pub fn guesses_caption(scholar: Seat, reading: Reading, secret: Cipher) -> Text {
+  mistakes = deck.filter_map(sign => match reading.mark(sign) {
+    :guessed(value) if value != secret.value(sign) => some("{nickname(sign)} for {value}")
+    else => none
+  })
+
+  if mistakes.is_empty() { return "A tick marks each guess, and none was wrong." }
+  "A tick marks a right guess, and a cross a wrong one. "
+    + "{scholar.title} took {listed(mistakes, "and")}."
 }
 
 pub fn final_verdict(winners: [Seat]) -> Text {
