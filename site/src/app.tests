@@ -133,6 +133,7 @@ test "the rules open and close without disturbing the match" {
   tab = open_at(2, :judged)
   tab.click("How to play")
   expect tab.is_visible("Your rivals never peek.")
+  expect tab.is_visible("Pencil in guesses.") and tab.is_visible("Seal your reading.")
   tab.press("escape")
   expect not tab.is_visible("Your rivals never peek.") and tab.is_visible("Next round")
 }

@@ -3,6 +3,7 @@ import widgets/dialog
 import ./cipher { all_values }
 import ./rival { chance_at }
 import ./scoring { exact_bonus, near_bonus }
+import ./sealing { right_reward, wrong_cost }
 
 pub view Primer() {
   <ol class="primer">
@@ -38,7 +39,7 @@ pub view HowToPlay(on.close) {
       "scripts. A sign keeps its value for the whole match. Its nickname means nothing. "
       "Each of you arrives knowing one sign of each script."
     </p>
-    <p>"There are four deals, of 4, 5, 6 and 7 rounds. The most points wins."</p>
+    <p>"There are four deals, of 4, 5, 6 and 7 rounds, and then a reading. The most points wins."</p>
     <ol>
       <li>
         <b>"Translate."</b>" Each scholar secretly learns the value of one card in their hand."
@@ -58,8 +59,22 @@ pub view HowToPlay(on.close) {
       </li>
     </ol>
     <p>
+      <b>"Pencil in guesses."</b>
+      " Click or tap a sign in your notebook and choose one of its beads, or Tab to it and type the "
+      "value. Change a guess or rub it out until you seal. It's rubbed out for you if it's ruled "
+      "out, if its sign is deciphered, or if you guess that value again in the same script. Two "
+      "guesses that go against a known comparison are kept, and marked as a clash."
+    </p>
+    <p>
+      <b>"Seal your reading."</b>
+      " After the last deal, each scholar stakes their deciphered signs and their guesses. Each "
+      "right sign earns {right_reward} points, each wrong one costs {wrong_cost}, and a blank earns "
+      "nothing. You see your rivals' readings once yours is sealed."
+    </p>
+    <p>
       <b>"Your notebook never guesses."</b>
-      " It shows only what follows from your translations and the completed rounds."
+      " It states only what follows from your translations and the completed rounds, whatever you "
+      "pencil in."
     </p>
     <p>
       <b>"Your rivals never peek."</b>
