@@ -1,5 +1,5 @@
 // The least and the most that each sign could be worth, and two ways to find that they're absurd.
-import ./cipher { Cipher, Script, Sign, Value, deck_size, script_size }
+import ./cipher { Cipher, Script, Sign, Value, deck_size, script_of, script_size }
 
 // The upper sign is worth at least `margin` more than the lower one.
 pub data Link { upper: Sign, lower: Sign, margin: Margin }
@@ -50,6 +50,15 @@ pub fn Bounds.contradict(self, links: [Link]) -> Bool {
     if @admits(cipher) and all_hold(links, cipher) { not result }
   }
 
+  // It never misses two signs of a script that are both held to one value.
+  claim every a: Sign {
+    every b: Sign {
+      every value: Value {
+        if @share(a, b, value) { result }
+      }
+    }
+  }
+
   narrowed = @narrowed_by(links) else return true
   Script.all.any(script => narrowed.is_crowded(script))
 }
@@ -58,6 +67,10 @@ pub fn Bounds.contradict(self, links: [Link]) -> Bool {
 fn Bounds.narrowed_by(self, links: [Link]) -> Bounds? {
   claim every cipher: Cipher {
     if @admits(cipher) and all_hold(links, cipher) { result is some(b) and b.admits(cipher) }
+  }
+
+  claim if result is some(narrowed) {
+    every sign: Sign { narrowed.is_within(sign, @lows[sign], @highs[sign]) }
   }
 
   var bounds = self, has_moved = true
@@ -92,9 +105,21 @@ fn Bounds.is_crowded(self, script: Script) -> Bool {
     if @admits(cipher) { not result }
   }
 
+  claim every a: Sign {
+    every b: Sign {
+      every value: Value {
+        if script_of(a) == script and @share(a, b, value) { result }
+      }
+    }
+  }
+
   signs = script.signs()
   for low in 1..=script_size {
+    invariant every value in 1..low { @held_to(script, value) <= 1 }
+
     for high in low..=script_size {
+      invariant high == low or @held_to(script, low) <= 1
+
       if signs.count(sign => @is_within(sign, low, high)) > high - low + 1 {
         prove every cipher: Cipher { not @admits(cipher) } by {
           has_room(self, cipher, script, low, high)
@@ -105,7 +130,32 @@ fn Bounds.is_crowded(self, script: Script) -> Bool {
     }
   }
 
+  prove every a: Sign {
+    every b: Sign {
+      every value: Value { script_of(a) != script or not @share(a, b, value) }
+    }
+  } by {
+    counts_both(self, a, b, value)
+  }
+
   false
+}
+
+spec fn Bounds.held_to(self, script: Script, value: Int) -> Int {
+  script.signs().count(sign => @is_within(sign, value, value))
+}
+
+proof fn counts_both(bounds: Bounds, a: Sign, b: Sign, value: Value) {
+  claim if bounds.share(a, b, value) { bounds.held_to(script_of(a), value) >= 2 }
+
+  cases script_of(a)
+}
+
+spec fn Bounds.share(self, a: Sign, b: Sign, value: Value) -> Bool {
+  a != b
+    and script_of(a) == script_of(b)
+    and @is_within(a, value, value)
+    and @is_within(b, value, value)
 }
 
 fn Bounds.is_within(self, sign: Sign, low: Int, high: Int) -> Bool {

@@ -66,6 +66,12 @@ pub type Game {
       and @wagers.starts_with(old @wagers)
       and every seat: Seat { @clues.at(seat).starts_with(old @clues.at(seat)) }
   }
+  // No move leaves a guess that the notebook has ruled out, or one for a deciphered sign.
+  claim every method {
+    if (old @pencil).keeps_to(Notebook(Evidence { clues: old @clues.you, rounds: old @rounds })) {
+      @pencil.keeps_to(Notebook(Evidence { clues: @clues.you, rounds: @rounds }))
+    }
+  }
   // A match that's over stays as it ended.
   claim every method {
     if old @phase == :revealed { self == old self }
@@ -91,6 +97,7 @@ pub fn Game.new(seed: u32) -> Game {
   claim never panics
   claim result.deal == 1 and result.phase == :translating and result.leader == :okoro
   claim result.hands == deal_hands(seed, 1)
+  claim every sign: Sign { result.pencil.guess_at(sign) is none }
   claim every seat: Seat {
     every index, script in Script.all { script_of(result.clues.at(seat)[index].sign) == script }
   }
@@ -286,6 +293,12 @@ pub fn Game.guess(edit self, sign: Sign, value: Value) {
   claim terminates
   claim never panics
   claim identical(self, Game { ..old self, pencil: @pencil })
+  spec beads = Notebook(old @your_evidence()).possible_values(sign)
+  claim if old @phase != :revealed and beads.size > 1 and beads.has(value) {
+    @pencil.guess_at(sign) == value
+  } else {
+    identical(self, old self)
+  }
 
   if @phase == :revealed { return }
   @pencil.guess(Notebook(@your_evidence()), sign, value)
@@ -295,6 +308,7 @@ pub fn Game.rub_out(edit self, sign: Sign) {
   claim terminates
   claim never panics
   claim identical(self, Game { ..old self, pencil: @pencil })
+  claim if @phase != :revealed { @pencil.guess_at(sign) is none }
 
   if @phase == :revealed { return }
   @pencil.rub_out(sign)
@@ -302,11 +316,28 @@ pub fn Game.rub_out(edit self, sign: Sign) {
 
 // Each scholar seals a reading, and that ends the match.
 pub fn Game.seal(edit self) {
+  claim terminates
+  claim never panics
   claim if old @phase == :reading {
     identical(self, Game { ..old self, phase: :revealed, readings: @readings })
       and every seat: Seat { @reading_of(seat) == (old self).next_reading(seat) }
   } else {
     identical(self, old self)
+  }
+
+  // Each reading keeps to its own scholar's notebook, and a deciphered sign never costs a point.
+  claim if old @phase == :reading {
+    every seat: Seat {
+      notebook = Notebook(Evidence { clues: @clues.at(seat), rounds: @rounds })
+      @reading_of(seat) is some(reading) and reading.keeps_to(notebook) and every sign: Sign {
+        if reading.mark(sign) is :deciphered(value) { value == @cipher.value(sign) }
+      }
+    }
+  }
+
+  // The player stakes just what they've penciled in.
+  claim if old @phase == :reading {
+    @reading_of(:you) == Reading(Notebook(@your_evidence()), @pencil)
   }
 
   if @phase != :reading { return }
@@ -369,6 +400,23 @@ pub proof fn rivals_cannot_peek(
   claim a.next_to_translate(seat, signs.0) == b.next_to_translate(seat, signs.1)
   claim a.next_wager(seat, wagers.0) == b.next_wager(seat, wagers.1)
   claim if a.phase == :playing { a.next_card(seat, signs.0) == b.next_card(seat, signs.1) }
+}
+
+// A rival's reading doesn't even depend on its hand or its wagers.
+pub proof fn rivals_read_alone(a: Game, b: Game, seat: Seat) {
+  require seat != :you, a.rounds == b.rounds, a.clues.at(seat) == b.clues.at(seat)
+
+  claim a.next_reading(seat) == b.next_reading(seat)
+}
+
+// Whatever else is penciled in, the notebook is given the same evidence and the same face-up cards,
+// and the same moves are allowed. The two proofs above already leave the guesses free to differ.
+pub proof fn guesses_are_not_knowledge(game: Game, other_guesses: Pencil, sign: Sign, seat: Seat) {
+  spec other = Game { ..game, pencil: other_guesses }
+  claim other.your_evidence() == game.your_evidence()
+  claim other.face_up(seat) == game.face_up(seat)
+  claim other.can_translate(sign) == game.can_translate(sign)
+  claim other.can_play(sign) == game.can_play(sign)
 }
 
 fn Game.next_to_translate(self, seat: Seat, yours: Sign) -> Sign {
@@ -446,6 +494,8 @@ pub proof fn secrets_stay_hidden(a: Game, b: Game, seat: Seat, sign: Sign, deal:
   claim if a.wager_of(seat, deal) is not none { a.points_of(seat, deal) == b.points_of(seat, deal) }
   claim a.scored_deals() == b.scored_deals() and a.score_of(seat) == b.score_of(seat)
   claim a.front_runners() == b.front_runners()
+
+  prove every other: Seat { a.score_of(other) == b.score_of(other) }
 }
 
 // Only a proof can call this.

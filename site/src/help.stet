@@ -39,7 +39,9 @@ pub view HowToPlay(on.close) {
       "scripts. A sign keeps its value for the whole match. Its nickname means nothing. "
       "Each of you arrives knowing one sign of each script."
     </p>
-    <p>"There are four deals, of 4, 5, 6 and 7 rounds, and then a reading. The most points wins."</p>
+    <p>
+      "There are four deals, of 4, 5, 6 and 7 rounds, and then a reading. The most points wins."
+    </p>
     <ol>
       <li>
         <b>"Translate."</b>" Each scholar secretly learns the value of one card in their hand."

@@ -1,7 +1,7 @@
 // What follows from a scholar's evidence. The notebook never sees the cipher. It reasons by
 // contradiction: it supposes the opposite of a thing, and writes the thing down if that's absurd.
 import ./bounds { Bounds, Link, above, all_hold, at_least }
-import ./cipher { Cipher, Sign, Value, all_values, deck_size }
+import ./cipher { Cipher, Sign, Value, all_values, deck_size, script_of }
 import ./evidence { Clue, Evidence, Round }
 import ./seats { Seat }
 
@@ -30,6 +30,20 @@ pub proof fn states_only_what_follows(evidence: Evidence, cipher: Cipher, a: Sig
 }
 
 pub type Notebook { pub readonly links: List<Link>, bounds: Bounds }
+  claim every sign: Sign { is_trim(@bounds, @links, sign) }
+
+// Neither end of this sign's range can be taken off.
+spec fn is_trim(bounds: Bounds, links: [Link], sign: Sign) -> Bool {
+  (low, high) = (bounds.lows[sign], bounds.highs[sign])
+  low >= high or (could_be(bounds, links, sign, low) and could_be(bounds, links, sign, high))
+}
+
+// Once a sign is deciphered, its value is ruled out for the rest of its script.
+pub proof fn deciphered_value_is_taken(notebook: Notebook, a: Sign, b: Sign) {
+  claim if a != b and script_of(a) == script_of(b) and notebook.possible_values(a) is [value] {
+    not notebook.possible_values(b).has(value)
+  }
+}
 
 pub spec fn Notebook.admits(self, cipher: Cipher) -> Bool {
   @bounds.admits(cipher) and all_hold(@links, cipher)
@@ -151,16 +165,19 @@ fn link_between(round: Round, winner: Seat, other: Seat) -> Link {
 // Takes impossible values off both ends of each sign's range, until there are none to take.
 fn trimmed(start: Bounds, links: [Link]) -> Bounds {
   claim loses_no_cipher(start, result, links)
+  claim every sign: Sign { is_trim(result, links, sign) }
 
   var bounds = start, has_moved = true
   while has_moved {
     decreases bounds.slack() + Int(has_moved)
     invariant loses_no_cipher(start, bounds, links)
+    invariant has_moved or every sign: Sign { is_trim(bounds, links, sign) }
 
     has_moved = false
     spec slack_before = bounds.slack()
     for sign in 0..deck_size {
       invariant bounds.slack() + Int(has_moved) <= slack_before
+      invariant has_moved or every earlier in 0..sign { is_trim(bounds, links, earlier) }
 
       (low, high) = (bounds.lows[sign], bounds.highs[sign])
       if low < high and not could_be(bounds, links, sign, low) {

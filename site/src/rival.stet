@@ -1,5 +1,5 @@
 // How the rivals think. Each choice is a pure function of what that rival is entitled to know.
-import ./cipher { Script, Sign, Value, all_values, deck, deck_size, script_size }
+import ./cipher { Script, Sign, Value, deck, deck_size, script_size }
 import ./evidence { Evidence }
 import ./notebook { Notebook }
 import ./pencil { Pencil }
@@ -49,6 +49,10 @@ pub fn choose_card(outlook: Outlook, wager: Size) -> Sign {
 
 // Takes the likeliest guess that's left in each script, for as long as one is likely to pay.
 pub fn choose_reading(evidence: Evidence) -> Reading {
+  claim terminates
+  claim never panics
+  claim result.keeps_to(Notebook(evidence))
+
   notebook = Notebook(evidence)
   possible = deck.map(sign => notebook.possible_values(sign))
   var pencil = Pencil()

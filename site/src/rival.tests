@@ -1,3 +1,4 @@
+import ./cipher { all_values }
 import ./samples { clue, played, star, tide, wedge }
 
 fn knowing_all_of(hand: [Sign], rounds_left: Size, wins: Size = 0) -> Outlook {

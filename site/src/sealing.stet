@@ -1,7 +1,7 @@
 // The reading of the inscription that a scholar seals at the end, and what it's worth.
 import json { Json }
 import ./cipher { Cipher, Sign, Value, deck, deck_size, script_of }
-import ./notebook { Notebook }
+import ./notebook { Notebook, deciphered_value_is_taken }
 import ./pencil { Pencil, can_guess }
 
 pub const right_reward = 2
@@ -28,6 +28,18 @@ pub type Reading { marks: [Mark; deck_size] }
 
 pub Reading is Json
 
+// It has just the notebook's deciphered signs, and no value that the notebook has ruled out.
+pub spec fn Reading.keeps_to(self, notebook: Notebook) -> Bool {
+  every sign: Sign {
+    beads = notebook.possible_values(sign)
+    match @mark(sign) {
+      :deciphered(value) => beads == [value]
+      :guessed(value) => beads.size > 1 and beads.has(value)
+      :blank => beads.size != 1
+    }
+  }
+}
+
 pub fn Reading.new(notebook: Notebook, pencil: Pencil) -> Reading {
   claim terminates
   claim never panics
@@ -40,14 +52,21 @@ pub fn Reading.new(notebook: Notebook, pencil: Pencil) -> Reading {
     }
   }
 
-  // No sign is given a value that the notebook has ruled out.
-  claim every sign: Sign {
-    if result.mark(sign).value() is some(value) { notebook.possible_values(sign).has(value) }
-  }
+  claim result.keeps_to(notebook)
 
   var marks: [Mark; deck_size] = [:blank; deck_size]
   for sign in 0..deck_size {
     marks[sign] = mark_for(notebook.possible_values(sign), pencil.guess_at(sign))
+  }
+
+  prove every a: Sign {
+    every b: Sign {
+      if a != b and script_of(a) == script_of(b) and marks[a] is :deciphered(value) {
+        not notebook.possible_values(b).has(value)
+      }
+    }
+  } by {
+    deciphered_value_is_taken(notebook, a, b)
   }
 
   Reading { marks }

@@ -34,7 +34,9 @@ pub view Stele(secret: Cipher) {
         selected={@scholar}
         on.select={@scholar = value}
       >
-        view label(seat) { if seat == :you { "Your reading" } else { "{seat.title}'s" } }
+        view label(seat) {
+          if seat == :you { "Your reading" } else { "{seat.title}'s" }
+        }
       </tabs.Tabs>
       <tabs.Panel id="readings" class="face">
         <Inscription secret={secret} scholar={@scholar} reading={reading}/>
