@@ -147,8 +147,6 @@ spec fn Bounds.held_to(self, script: Script, value: Int) -> Int {
 
 proof fn counts_both(bounds: Bounds, a: Sign, b: Sign, value: Value) {
   claim if bounds.share(a, b, value) { bounds.held_to(script_of(a), value) >= 2 }
-
-  cases script_of(a)
 }
 
 spec fn Bounds.share(self, a: Sign, b: Sign, value: Value) -> Bool {
