@@ -1,6 +1,7 @@
 // The buttons and the keys for guessing a sign's value.
 import ./cards { Chip }
-import ./cipher { Sign, Value }
+import ./cipher { Sign }
+import ./pencil { can_guess }
 import ./session
 import ./signs { nickname }
 import ./study
@@ -59,10 +60,12 @@ view Tray(sign: Sign) {
 // A digit guesses that value, and Delete or Backspace rubs the guess out.
 pub fn guess_by_key(sign: Sign, event: KeyEvent) {
   if event.ctrl or event.alt or event.meta { return }
-  if event.key is "Delete" | "Backspace" {
+  beads = session.possible[sign]
+  if event.key is "Delete" | "Backspace" and session.pencil.guess_at(sign) is not none {
     event.prevent_default()
     session.rub_out(sign)
-  } else if event.key.to_int() is some(number) and Value.of(number) is some(value) {
+  } else if beads.first_where(bead => "{bead}" == event.key) is some(value)
+      and can_guess(beads, value) {
     event.prevent_default()
     session.guess(sign, value)
   }

@@ -124,6 +124,14 @@ test "on a phone, a guess is made by touch, with its buttons and its news on scr
   expect saved_guesses(tab) == [] and tab.count(css(".tray")) == 0
 }
 
+test "a key that guesses nothing isn't a move, so it leaves an unreadable save alone" {
+  tab = open_blank_tab()
+  tab.store(:local, "match", `{"deal":2}`)
+  tab.visit("/")
+  tab.press_in(css(".token.known.wedge"), each("5", "delete"))
+  expect tab.stored(:local, "match") == `{"deal":2}`
+}
+
 test "two tabs take turns to guess, and share the guesses" {
   tab = open_at(1, :translating)
   other = open_tab("/")
