@@ -379,6 +379,26 @@ test "each guess and each clash shows on the chart, in its entry and on its face
   }
 }
 
+// What the notebook, the words under the cards and the rivals say, with one sign looked up.
+fn knowledge_on(tab: BrowserTab, game: Game, subject: Sign) -> (List<Text>, Int, Int) {
+  show(tab, game)
+  tab.press_in(css(".token[data-sign='{subject}']"), "enter")
+  parts = ".worth, .forecast, .needless, .entry p, .entry dd, .mark, .deciphered, .remark"
+  words = tab.texts(css("{parts}, .nickname, .stake, .prompt p:not(.settled)"))
+  tab.press("escape")
+  (words, tab.count(css(".possible")), tab.count(css(".line")))
+}
+
+test "nothing that's stated as known depends on a guess" {
+  set_time_limit(240s)
+  tab = open_tab("/")
+  plain = random_match(130)
+  for move, guessed in guessing_match(130) {
+    subject = deck[move % deck.size]
+    expect knowledge_on(tab, guessed, subject) == knowledge_on(tab, plain[move], subject)
+  }
+}
+
 // Has a sign once for each clash that it's in.
 fn clashing_signs(notebook: Notebook, guesses: [(Sign, Value)]) -> List<Sign> {
   var signs = List<Sign>()
