@@ -124,12 +124,14 @@ test "on a phone, a guess is made by touch, with its buttons and its news on scr
   expect saved_guesses(tab) == [] and tab.count(css(".tray")) == 0
 }
 
-test "a key that guesses nothing isn't a move, so it leaves an unreadable save alone" {
+test "a key that guesses nothing isn't a move, so it keeps the deck and an unreadable save" {
   tab = open_blank_tab()
   tab.store(:local, "match", `{"deal":2}`)
   tab.visit("/")
+  hand = tab.texts(css(".hand button"))
   tab.press_in(css(".token.known.wedge"), each("5", "delete"))
   expect tab.stored(:local, "match") == `{"deal":2}`
+  expect tab.texts(css(".hand button")) == hand
 }
 
 test "two tabs take turns to guess, and share the guesses" {
