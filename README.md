@@ -39,7 +39,7 @@ Until you seal your reading, you can pencil in one value for any sign that isn't
 - A guess is never knowledge. The notebook, the words under the cards and the rivals all ignore it.
 - A guess is a move, for saving, tabs and "New match", even if it's then rubbed out.
 
-In the chart, a deciphered sign is a solid tile, and an open one is round. A guessed one has a dashed square, and a tag such as "5?" on its thread. It still hangs midway along its beads.
+In the chart, a deciphered sign is a solid tile, and an open one is round. A guessed one has a dashed square, and a tag such as "5?" on its thread. It still hangs midway along its beads. In a clash, the tag is red and says "5?!".
 
 ### The reading
 
@@ -60,15 +60,15 @@ A match that was finished before there were readings keeps its totals and its wi
 
 No proof covers a view, or what session.stet and study.stet hand to one. So each stops at the function that works out what to draw.
 
-The match (game.stet, with cipher, evidence, deals, scoring and rival):
+The match (game.stet, with cipher, evidence, deals, scoring, sealing and rival):
 
 - **Each script maps one-to-one onto the same nine values, for the whole match.** No move changes that key, and every clue and every verdict is true of it. Each scholar starts with a clue in each script. A card is called highest just when no other in its round is worth more.
 - **Hands and wagers are legal.** A hand has a card for each round that's left, and two more. No card is held twice, or held after it's been played in that deal. No wager is for more rounds than its deal has. That the shuffles are fair isn't proved.
 - **No move rewrites a clue, a wager or a completed round.** Clearing the table and closing a deal add none either. Each scholar translates a card of their own hand that they have no clue for, and plays one of their own. Your translation, wager and card are the ones that you chose.
 - **A card that a rival shows is the one that it plays,** whatever you answer. Until you play, just the cards ahead of yours are shown.
-- **Wins, points, totals, the lead and the match's winners** are as "How to play" says.
-- **Rivals can't peek.** Given the same hand, clues, wager and completed rounds, a rival makes the same translation, wager and play, whatever the key, the other hands, the other clues and your move may be.
-- **You can't peek either.** The inscription is given out only after the last round. Until then, the key and the rivals' hands and clues reach the page only through your hand and clues, the verdicts, and the rivals' wagers and cards. Their remarks and moods add nothing. This proof lists Game's methods by name, and package.stet stops a view from calling any other, from reading the storage and from calling `json.encode`. Neither would notice a leak by way of session.stet or forecast.stet, or a field of Game that was made public.
+- **Wins, points, totals, the lead and the match's winners** are as "How to play" says. A total includes the sealed reading's points, and a match that's over never changes.
+- **Rivals can't peek.** Given the same hand, clues, wager and completed rounds, a rival makes the same translation, wager and play, whatever the key, the other hands, the other clues and your move or guesses may be. Its reading depends only on its clues and the completed rounds.
+- **You can't peek either.** The inscription and the rivals' readings are given out only once yours is sealed. Until then, the key and the rivals' hands and clues reach the page only through your hand and clues, the verdicts, and the rivals' wagers and cards. Their remarks and moods add nothing, and nor does what becomes of your guesses. This proof lists Game's methods by name, and package.stet stops a view from calling any other, from reading the storage and from calling `json.encode`. Neither would notice a leak by way of session.stet or forecast.stet, or a field of Game that was made public.
 - **You always have a move, and each move ends without a panic.** That leaves out running out of memory or stack.
 
 The notebook (notebook.stet, with bounds, readings, chart_layout, findings, forecast and wording):
@@ -78,20 +78,31 @@ The notebook (notebook.stet, with bounds, readings, chart_layout, findings, fore
 - **So does the chart.** A thread spans its sign's value, an arrow runs to a lower sign, and an arch joins equal ones. Each verdict has its line, unless the threads show it, and then an old line is rubbed out. Where they're drawn is only tested.
 - **The word under a card is as sure as the notebook.** A card that's marked "wins" does win its round, and one that's marked "loses" doesn't. "Top so far" means that no face-up card is higher.
 
+Guesses and readings (pencil.stet, clashes.stet and sealing.stet, with game):
+
+- **A guess is never knowledge.** Guessing or rubbing out changes nothing else in the match. The evidence that the notebook is given, the face-up cards and the cards that you may translate or play are the same whatever you've guessed. That the views add no guess to them is only tested.
+- **Until sealing, any bead of a sign that isn't deciphered can be guessed, and nothing else can.** No value is guessed twice in a script. A new guess rubs out just the one that had its value there, and records that.
+- **A translation or a round rubs out just the guesses that it rules out or confirms,** and records which and why. Putting that in sentences is only tested.
+- **Two guesses are found to clash just when they go against the notebook's comparison.** So two that could both be right never are.
+- **No reading gives a sign a value that its scholar's notebook has ruled out, or gives two signs of a script the same value.** It has all of that scholar's deciphered signs, and those are right. Yours also has your guesses, and nothing else.
+- **A reading earns 2 for each right sign, and loses 1 for each wrong one.** The counts that are shown beside the points, and at the last step, are only tested.
+
 ### Checked as a saved match is loaded
 
-A save gives a new match if its key isn't one-to-one, a clue or a verdict is false, a hand or a wager isn't legal, or it has the wrong number of clues, wagers or rounds. The page doesn't say that it has done so. The proofs cover any save that passes. But the match isn't replayed, so an edited save can pass even if no play could have led to it, as when the leader is changed, two hands are swapped, or an earlier deal has the same card twice.
+A save gives a new match if its key isn't one-to-one, a clue or a verdict is false, a hand or a wager isn't legal, it has the wrong number of clues, wagers or rounds, its guesses or a reading have a value twice in a script, or it has readings before the end. The page doesn't say that it has done so. The proofs cover any save that passes. But the match isn't replayed, so an edited save can pass even if no play could have led to it, as when the leader is changed, two hands are swapped, or an earlier deal has the same card twice. Nor are its guesses and sealed readings checked against the notebooks. A guess that was edited to a ruled-out value shows until the next translation or round, and is left out of the reading.
 
 ### Only tested
 
 - **That the notebook says enough,** since a silent one would pass the proofs. It keeps every clue and verdict, but it doesn't search, so it misses a little. Before each play of 80 matches, an exact search finds 61,428 comparisons for the cards in your hand, and the notebook misses 296. It also misses 71 of the 38,971 values that could be ruled out for them. The test fails if it misses more. (notebook.tests) The word under a card also weighs the face-up cards one at a time, so a 2 is "unsure" against two Wedge cards that aren't 2s, though they can't both be 1s.
-- **All that the page draws.** Labels, forecasts, beads, lines, entries, findings, gilding and scores are each read back in three to twelve matches that are played at random (read_back.tests), and in one known match against answers that were worked out by hand.
-- **That the page shows no secret.** After each move of three matches, its words are the same when the key and the rivals' hands and clues are drawn afresh. Six of its attributes, for classes, styles and shapes, are compared at two points of another. A leak in any other attribute would get past. (secrets.tests)
+- **All that the page draws.** Labels, forecasts, beads, lines, entries, findings, guesses, clashes, gilding, readings and scores are each read back in two to twelve matches that are played at random (read_back.tests), and in one known match against answers that were worked out by hand.
+- **That the page shows no secret.** After each move of three matches with guesses in them, its words are the same when the key and the rivals' hands and clues are drawn afresh. Six of its attributes, for classes, styles and shapes, are compared at three points of another. A leak in any other attribute would get past. (secrets.tests)
+- **That a rival's guesses pay.** Over 100 matches that are played at random, they must gain each rival at least 2 points a match. They gain about 5. (game.tests)
+- That saves from before guesses and readings still open. (old_saves.tests)
 - Shuffling, how well the rivals play, and that drawing the page never panics.
 - Saving and two tabs. The compiler checks that every save goes through one function, and tests check that it replaces only the match that was shown. (session.tests)
-- The keyboard, double clicks and small screens.
+- The keyboard, touch, double clicks and small screens.
 
-The saved match has the key in it, so you could cheat with the browser's developer tools. The key and the deals also come from one 32-bit seed, which a program could search for from your first hand and clues.
+Besides being in the save, the key and the deals come from one 32-bit seed, which a program could search for from your first hand and clues.
 
 ## The code
 
@@ -99,12 +110,12 @@ It's all in site/src. A view's styles are in the .css file of the same name.
 
 | Part | Files |
 |-|-|
-| The rules | cipher, seats, evidence, deals, scoring, game |
-| Reasoning | bounds, notebook, readings, forecast, findings, rival |
+| The rules | cipher, seats, evidence, deals, scoring, pencil, sealing, game |
+| Reasoning | bounds, notebook, readings, forecast, findings, clashes, rival |
 | State | session, study |
 | The table | app, card_table, company, prompt, hand, cards, help |
-| The notebook | notebook_page, chart, chart_layout, entry, round_log |
-| The ending | stele, results |
+| The notebook | notebook_page, chart, chart_layout, entry, pencil_tray, round_log |
+| The ending | last_step, stele, results |
 | Words and shapes | signs, wording, remarks |
 
-It uses Stet's look, icons, dialog, tabs and data_table. It leaves tooltips and toasts, which would cover the chart or the cards that they describe; zoomable, since the chart turns sideways to fit a phone; and shortcuts, since Tab and Enter play the whole game, and number keys would be mistaken for values.
+It uses Stet's look, icons, dialog, tabs and data_table. It leaves tooltips, toasts and menus, which would cover the chart or the cards that they describe; zoomable, since the chart turns sideways to fit a phone; and shortcuts, since Tab and Enter play the whole game, and a number key only means something on the sign that has the focus.
