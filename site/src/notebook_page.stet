@@ -65,13 +65,13 @@ view Legend() {
       <svg viewBox="0 0 24 24" aria-hidden="true">
         <rect class="tile" x="2" y="2" width="20" height="20" rx="3"/>
       </svg>
-      "A solid tile is deciphered. Its row is its value."
+      "A solid tile is deciphered, and sits at its value."
     </li>
     <li>
       <svg viewBox="0 0 24 24" aria-hidden="true">
         <rect x="2" y="2" width="20" height="20" rx="10" stroke-dasharray="2 2"/>
       </svg>
-      "A round sign is open. Go by its beads, not its row."
+      "A round sign is open, and could be any of its beads."
     </li>
     <li>
       <svg viewBox="0 0 24 24" aria-hidden="true">

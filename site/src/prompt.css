@@ -1,10 +1,12 @@
-/* Its height is the same in every phase, so that the hand doesn't jump about. */
+/* Its height is the same in every phase, so that the hand doesn't jump about, unless there's much
+   news of guesses. */
 .prompt {
   display: grid;
   align-content: center;
   justify-items: center;
   gap: 0.45rem;
   min-height: 7.9rem;
+  padding-block: 0.4rem;
   outline: none;
   text-align: center;
 }
