@@ -81,7 +81,7 @@ The notebook (notebook.stet, with bounds, readings, chart_layout, findings, fore
 Guesses and readings (pencil.stet, clashes.stet and sealing.stet, with game):
 
 - **A guess is never knowledge.** Guessing or rubbing out changes nothing else in the match. The evidence that the notebook is given, the face-up cards and the cards that you may translate or play are the same whatever you've guessed. That the views add no guess to them is only tested.
-- **Until sealing, any bead of a sign that isn't deciphered can be guessed, and nothing else can.** No value is guessed twice in a script. A new guess rubs out just the one that had its value there, and records that.
+- **Until sealing, any bead of a sign that isn't deciphered can be guessed, and nothing else can.** No value is guessed twice in a script. A new guess rubs out just the one that had its value there. That the page says so is only tested.
 - **A translation or a round rubs out just the guesses that it rules out or confirms,** and records which and why. Putting that in sentences is only tested.
 - **Two guesses are found to clash just when they go against the notebook's comparison.** So two that could both be right never are.
 - **No reading gives a sign a value that its scholar's notebook has ruled out, or gives two signs of a script the same value.** It has all of that scholar's deciphered signs, and those are right. Yours also has your guesses, and nothing else.

@@ -295,7 +295,11 @@ pub fn Game.guess(edit self, sign: Sign, value: Value) {
   claim identical(self, Game { ..old self, pencil: @pencil })
   spec beads = Notebook(old @your_evidence()).possible_values(sign)
   claim if old @phase != :revealed and beads.size > 1 and beads.has(value) {
-    @pencil.guess_at(sign) == value
+    @pencil.guess_at(sign) == value and every other: Sign {
+      was = (old @pencil).guess_at(other)
+      is_taken = script_of(other) == script_of(sign) and was == value
+      other == sign or @pencil.guess_at(other) == if is_taken { none } else { was }
+    }
   } else {
     identical(self, old self)
   }
@@ -308,7 +312,10 @@ pub fn Game.rub_out(edit self, sign: Sign) {
   claim terminates
   claim never panics
   claim identical(self, Game { ..old self, pencil: @pencil })
-  claim if @phase != :revealed { @pencil.guess_at(sign) is none }
+  claim every other: Sign {
+    is_gone = other == sign and @phase != :revealed
+    @pencil.guess_at(other) == if is_gone { none } else { (old @pencil).guess_at(other) }
+  }
 
   if @phase == :revealed { return }
   @pencil.rub_out(sign)

@@ -171,6 +171,7 @@ fn trimmed(start: Bounds, links: [Link]) -> Bounds {
   while has_moved {
     decreases bounds.slack() + Int(has_moved)
     invariant loses_no_cipher(start, bounds, links)
+
     // A pass in which nothing moves has found every range trim.
     invariant has_moved or every sign: Sign { is_trim(bounds, links, sign) }
 
