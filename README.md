@@ -8,6 +8,10 @@ It's a web page of HTML and SVG, written in Stet. Stet's pages are experimental,
     stet test           # runs the tests, some of them in Chromium
     stet prove          # proves the claims
 
+## A question for the owner
+
+**Is it right that the hand is sorted by what you know, and not by what the cards are really worth?** It was asked for "by worth". But a card's place would then give away a value that you haven't deciphered: a "?" between a 3 and a 5 could only be a 3, a 4 or a 5. That would break "You can't peek either", below, so that rule was kept. The two orders are the same wherever your notebook knows the order.
+
 ## Limits
 
 - **The notebook doesn't search.** It says nothing false, but it misses about one comparison in 200, and now and then a sign that could be deciphered or a card that's sure to win or lose.
@@ -29,6 +33,12 @@ A card that you've already deduced can still be translated, but it says that thi
 
 Point at a sign, or tap it in the notebook, to see what's known to be above and below it. The match is kept in the browser from the moment it's dealt, so a reload doesn't lose it, and every tab shows the same one. If another tab has moved on unnoticed, a click only brings this one up to date. From your first move until the inscription, "New match" asks before it abandons anything. If another tab moves while it's asking, a yes does nothing.
 
+### Your hand
+
+Your hand is always laid out from lowest on the left to highest on the right, as far as your notebook knows. A deciphered card lies at its value, and any other midway between the least and the most that it could be worth, as its sign does in the chart. So "1–8" lies between a 4 and a 5, and may really be higher or lower than either. Cards that come out level go Wedge, Tide, Star, and within a script in the deck's fixed order, which says nothing of their values. A guess never moves a card.
+
+Where a phone shows two rows, the order runs along the top one and then the bottom one. Tab and a screen reader follow it. A card that changes place slides there, unless you've asked your browser for less motion.
+
 ### Guesses
 
 Until you seal your reading, you can pencil in one value for any sign that isn't deciphered, change it or rub it out. Click or tap the sign in the chart, and choose one of its beads. With a keyboard, go to the sign and type the value, or Delete to rub it out. Or press Enter, Tab to a value, and Escape to go back.
@@ -45,7 +55,7 @@ In the chart, a deciphered sign is a solid tile, and an open one is round. A gue
 
 A reading is a scholar's deciphered signs, clues included, and their guesses. Each right sign earns 2 points, each wrong one costs 1, and a blank earns nothing. You can seal yours with blanks or clashes.
 
-Each rival seals one from its own notebook, and guesses where it reckons that its chance is better than one in three. Nothing of theirs shows until yours is sealed. Then the stele can show each scholar's reading: it gilds the signs that they deciphered, and marks their guesses right or wrong.
+Each rival seals one from its own notebook, and guesses where it reckons that its chance is better than one in three. Nothing of theirs shows until yours is sealed. Then the stele can show each scholar's reading: it gilds the signs that they deciphered, and marks their guesses beside the signs. A right one has a tick, and a wrong guess of 4 has a tag that says "not 4".
 
 A match that was finished before there were readings keeps its totals and its winner, and has none. One that was unfinished goes on with no guesses, and ends with a reading.
 
