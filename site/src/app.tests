@@ -5,12 +5,12 @@ with test_tabs
 
 test "one card is translated, and its value is ruled out for the rest of its script" {
   tab = open_at(1, :translating)
-  expect tab.texts(css(".hand .nickname")) == ["Rake", "Tree", "Wave", "Reed", "Jar", "Dart"]
-  expect tab.texts(css(".hand .worth")) == ["1–8", "1–8", "?", "7", "?", "5"]
+  expect tab.texts(css(".hand .nickname")) == ["Rake", "Tree", "Wave", "Jar", "Dart", "Reed"]
+  expect tab.texts(css(".hand .worth")) == ["1–8", "1–8", "?", "?", "5", "7"]
 
   tab.click("Translate Rake, worth 1–8")
   tab.click(css(".hand button", showing: "Wave"))
-  expect tab.texts(css(".hand .worth")) == ["3", "1–8", "?", "7", "?", "5"]
+  expect tab.texts(css(".hand .worth")) == ["3", "1–8", "?", "?", "5", "7"]
   expect tab.count(css(".hand button:nth-child(2) .gauge .possible")) == 7
   expect tab.count(css(".hand button:nth-child(2) .gauge .possible:nth-child(3)")) == 0
 }
@@ -58,7 +58,7 @@ test "a tie is a win for both" {
 test "a second card can't be played into the same round" {
   tab = open_at(1, :judged)
   tab.click(css(".hand button", showing: "Wave"))
-  expect tab.texts(css(".hand .nickname")) == ["Tree", "Wave", "Reed", "Jar", "Dart"]
+  expect tab.texts(css(".hand .nickname")) == ["Tree", "Wave", "Jar", "Dart", "Reed"]
 }
 
 test "each deal's points are added to the scores" {
@@ -89,8 +89,10 @@ test "each card says what the notebook can promise of it" {
   // Gate and Cross are face up, and the rounds have put Cross between 4 and 7.
   last_deal = open_at(4, :playing)
   expect last_deal.texts(css(".spot .nickname")) == ["Gate", "Cross"]
-  expect last_deal.texts(css(".hand .worth"))[..4] == ["2", "8", "8", "4–6"]
-  expect last_deal.texts(css(".forecast"))[..4] == ["loses", "wins", "wins", "unsure"]
+  expect last_deal.texts(css(".hand .worth"))
+    == ["2", "1–6", "1–7", "1–7", "4–6", "5", "8", "8", "8"]
+  expect last_deal.texts(css(".forecast"))
+    == ["loses", "unsure", "unsure", "unsure", "unsure", "unsure", "wins", "wins", "wins"]
 }
 
 test "the page says what a round taught the notebook" {
@@ -134,6 +136,7 @@ test "the rules open and close without disturbing the match" {
   tab.click("How to play")
   expect tab.is_visible("Your rivals never peek.")
   expect tab.is_visible("Pencil in guesses.") and tab.is_visible("Seal your reading.")
+  expect tab.is_visible("Your hand runs from lowest to highest,")
   tab.press("escape")
   expect not tab.is_visible("Your rivals never peek.") and tab.is_visible("Next round")
 }

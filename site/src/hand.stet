@@ -3,6 +3,7 @@ import ./cards { Card }
 import ./cipher { Sign }
 import ./deals { rounds_in, spare_cards }
 import ./forecast { forecast }
+import ./hand_layout { laid_out }
 import ./readings { is_deciphered }
 import ./session
 import ./signs { nickname }
@@ -12,7 +13,7 @@ import ./wording { guess_aside, values_in_full }
 const most_in_a_phone_row = 6
 
 pub view Hand() {
-  live held = session.current.your_hand()
+  live held = laid_out(session.current.your_hand(), session.possible)
   live row_size = if @held.size > most_in_a_phone_row { @held.size.ceil_div(2) } else { @held.size }
 
   <div

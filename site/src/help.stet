@@ -61,6 +61,12 @@ pub view HowToPlay(on.close) {
       </li>
     </ol>
     <p>
+      <b>"Your hand runs from lowest to highest,"</b>
+      " left to right, as far as your notebook knows. A card that isn't deciphered lies midway "
+      "between the least and the most that it could be worth, so its place tells you nothing new. "
+      "Cards that come out level go Wedge, Tide, Star."
+    </p>
+    <p>
       <b>"Pencil in guesses."</b>
       " Click or tap a sign in your notebook and choose one of its beads, or Tab to it and type the "
       "value. Change a guess or rub it out until you seal. It's rubbed out for you if it's ruled "

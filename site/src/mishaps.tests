@@ -52,7 +52,7 @@ test "a tab that has fallen behind can't play into a round that's over" {
   tab = open_at(1, :playing)
   tab.store(:local, "match", json.encode(game_at(1, 1, :judged)), is_heard: false)
   tab.click("Play Dart, worth 5")
-  expect tab.texts(css(".hand .nickname")) == ["Tree", "Wave", "Reed", "Jar", "Dart"]
+  expect tab.texts(css(".hand .nickname")) == ["Tree", "Wave", "Jar", "Dart", "Reed"]
 }
 
 test "a tab that has fallen behind can't wager on a hand that it hasn't shown" {

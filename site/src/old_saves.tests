@@ -1,11 +1,12 @@
-// The sample match, as the page saved it before there were guesses or readings.
+// The sample match, as the page saved it before there were guesses, readings or sorted hands.
 import test_tabs { BrowserTab, css, open_blank_tab }
-import ./sample_match { score_row }
+import ./sample_match { hand_of, score_row }
 
 with test_tabs
 
 const at_last_scores: Str = embed "golden/before_readings_scored.json"
 const at_inscription: Str = embed "golden/before_readings_revealed.json"
+const in_last_deal: Str = embed "golden/before_sorted_hands.json"
 
 fn open_saved(saved: Str) -> BrowserTab {
   tab = open_blank_tab()
@@ -32,4 +33,8 @@ test "a match that was finished keeps its totals and its winner, and has no Read
   expect tab.texts(css(".total")) == ["34", "42", "41"]
   expect tab.is_visible("Okoro wins the match.")
   expect tab.count(css(".gilded")) == 12 and tab.count(css(".correction, .stele [role='tab']")) == 0
+}
+
+test "a match that was saved before hands were sorted opens with its hand in order" {
+  expect hand_of(open_saved(in_last_deal)) == ["Tent", "Dart", "Flag", "Eye", "Crown"]
 }

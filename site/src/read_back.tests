@@ -2,7 +2,7 @@
 // worked out here from the notebook and the rounds, without the helpers that the views use.
 import json { Json }
 import test_tabs { BrowserTab, css, open_tab }
-import ./cipher { Sign, Value, all_values, deck }
+import ./cipher { Script, Sign, Value, all_values, deck }
 import ./evidence { Clue, Evidence, Round }
 import ./forecast { forecast }
 import ./game { Game }
@@ -22,6 +22,24 @@ fn possible_in(game: Game) -> List<List<Value>> {
   deck.map(sign => notebook.possible_values(sign))
 }
 
+// Goes up the values in halves, and at each through the scripts, picking out the cards that are
+// centered there.
+fn hand_in_order(game: Game) -> List<Sign> {
+  notebook = Notebook(game.your_evidence())
+  held = [Script.wedge, Script.tide, Script.star]
+    .flat_map(script => script.signs())
+    .filter(sign => game.your_hand().has(sign))
+    .map(sign => (sign, notebook.possible_values(sign)))
+  var hand = List<Sign>()
+  for halves in 2..=18 {
+    for (sign, values) in held {
+      if values.max() == halves - values[0] { hand.push(sign) }
+    }
+  }
+
+  hand
+}
+
 fn names(signs: [Sign]) -> List<Text> { signs.map(sign => Text(nickname(sign))) }
 
 fn attribute(tab: BrowserTab, target: Str, name: Str) -> Text {
@@ -39,7 +57,7 @@ test "each card has the notebook's label, gauge and forecast" {
   tab = open_tab("/")
   for game in random_match(u32(each(10..14))) {
     show(tab, game)
-    (possible, hand) = (possible_in(game), game.your_hand())
+    (possible, hand) = (possible_in(game), hand_in_order(game))
     shown = left_to_right.filter_map(seat => game.face_up(seat))
     expect tab.texts(css(".spot .nickname")) == names(shown)
     expect tab.texts(css(".hand .nickname"))
@@ -370,7 +388,7 @@ test "each guess and each clash shows on the chart, in its entry and on its face
 
     if game.phase is :reading | :revealed { continue }
     var cards = List<Text>()
-    for sign in left_to_right.filter_map(seat => game.face_up(seat)) + game.your_hand() {
+    for sign in left_to_right.filter_map(seat => game.face_up(seat)) + hand_in_order(game) {
       cards.push(nickname(sign))
       if game.pencil.guess_at(sign) is some(value) { cards.push("You guess {value}{marks[sign]}") }
     }

@@ -29,6 +29,10 @@ pub fn sign_named(name: Str) -> Sign {
   deck.first_where(sign => nickname(sign) == name) else panic("no sign has that name")
 }
 
+pub fn card(name: Str) -> Text { css(".hand button", showing: name) }
+
+pub fn hand_of(tab: BrowserTab) -> List<Text> { tab.texts(css(".hand .nickname")) }
+
 pub fn token(name: Str) -> Text { css(".token[data-sign='{sign_named(name)}']") }
 
 // Opens the pencil's buttons for a sign, unless they're open already.

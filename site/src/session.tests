@@ -117,7 +117,9 @@ test "a match that's never saved at all keeps its deck from move to move" {
   hand = tab.texts(css(".hand .nickname"))
   tab.click(css(".hand button", showing: tab.texts(css(".hand .ready .nickname"))[0]))
   tab.click("Wager 1")
+  first = tab.texts(css(".hand .nickname"))[0]
   tab.click(css(".hand button:first-child"))
-  expect tab.texts(css(".you .nickname, .hand .nickname")) == hand
+  expect tab.texts(css(".you .nickname")) == [first]
+  expect tab.texts(css(".you .nickname, .hand .nickname")).sorted() == hand.sorted()
   expect tab.is_visible("Your changes couldn't be saved on this device.")
 }
