@@ -19,7 +19,7 @@ pub view CardTable() {
     <div class="cloth">
       <Places/>
       <Prompt/>
-      if session.current.phase == :reading { <Seal/> } else { <Hand/> }
+      if session.current.phase == :reading { <Seal/> } else { <Hand key={session.current.deal}/> }
     </div>
   </section>
 }

@@ -16,6 +16,11 @@ button {
   animation: deal 0.4s;
 }
 
+/* A card is drawn in its new place, and slides in from its old one. A transition wouldn't do, since
+   a browser may drop it when the button is moved. Changing the animation's name starts it again. */
+.sliding { --from: calc(var(--across) * (100% + 0.3rem)); animation: slide 0.5s ease-in-out; }
+.odd-slide .sliding { animation-name: slide-again; }
+
 /* The card rises and its button doesn't, or that would slip out from under the pointer. */
 button :global(.tablet) { transition: translate 0.15s; }
 .ready:is(:hover, :focus-visible) :global(.tablet) { translate: 0 -0.4rem; }
@@ -45,6 +50,10 @@ button :global(.tablet) { transition: translate 0.15s; }
     max-width: calc(100cqw / 6 * var(--row-size));
     margin-inline: auto;
   }
+
+  .sliding { --from: calc(var(--phone-across) * (100% + 0.3rem)) calc(var(--phone-down) * (100% + 0.5rem)); }
 }
 
 @keyframes deal { from { opacity: 0; translate: 0 -2rem; } }
+@keyframes slide { from { translate: var(--from); } }
+@keyframes slide-again { from { translate: var(--from); } }

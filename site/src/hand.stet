@@ -3,32 +3,44 @@ import ./cards { Card }
 import ./cipher { Sign }
 import ./deals { rounds_in, spare_cards }
 import ./forecast { forecast }
-import ./hand_layout { laid_out }
+import ./hand_layout { Slide, laid_out, phone_row_size, slide_of }
 import ./readings { is_deciphered }
 import ./session
 import ./signs { nickname }
 import ./study
 import ./wording { guess_aside, values_in_full }
 
-const most_in_a_phone_row = 6
-
 pub view Hand() {
   live held = laid_out(session.current.your_hand(), session.possible)
-  live row_size = if @held.size > most_in_a_phone_row { @held.size.ceil_div(2) } else { @held.size }
+
+  // The last two layouts, which the cards slide between.
+  var before: List<Sign> = []
+  var latest: List<Sign> = []
+  var is_odd_slide = false
+
+  task follow_the_cards {
+    restart on @held
+
+    @before = @latest
+    @latest = @held
+    @is_odd_slide = not @is_odd_slide
+  }
 
   <div
     class="hand"
+    class.odd-slide={@is_odd_slide}
     style.--dealt={rounds_in(session.current.deal) + spare_cards}
-    style.--row-size={@row_size}
+    style.--row-size={phone_row_size(@held.size)}
     role="group"
     aria-label="Your hand"
-    key={session.current.deal}
   >
-    for sign in @held { <HandCard sign={sign}/> }
+    for sign in @held {
+      <HandCard sign={sign} slide={slide_of(sign, @before, @latest)}/>
+    }
   </div>
 }
 
-view HandCard(sign: Sign) {
+view HandCard(sign: Sign, slide: Slide?) {
   live values = session.possible[sign]
   live guess = session.pencil.guess_at(sign)
   live is_clashing = session.is_clashing(sign)
@@ -50,6 +62,10 @@ view HandCard(sign: Sign) {
     class="plain"
     class.ready={@can_translate or @can_play}
     class.spent={session.current.phase == :translating and not @can_translate}
+    class.sliding={slide is not none}
+    style.--across={slide?.in_one_row.across}
+    style.--phone-across={slide?.on_a_phone.across}
+    style.--phone-down={slide?.on_a_phone.down}
     aria-label="{@verb}{nickname(sign)}, worth {values_in_full(@values)}{guess_aside(@guess, @is_clashing)}"
     aria-describedby="forecast-{sign}"
     on.pointerenter={study.point_at(sign)}

@@ -1,9 +1,11 @@
-// The order of the player's cards. It goes by what the notebook knows of them, since a card that
-// lay at its true value would give that value away.
+// Where the player's cards lie. Their order goes by what the notebook knows of them, since a card
+// that lay at its true value would give that value away.
 import ./cipher { Cipher, Sign, Value, deck_size, script_of }
 import ./evidence { Evidence }
 import ./notebook { Notebook }
 import ./readings { is_deciphered, possible_by_sign }
+
+const most_in_a_phone_row = 6
 
 // From the lowest card up, each midway along the values that it may have.
 pub fn laid_out(hand: [Sign], possible: [List<Value>]) -> List<Sign> {
@@ -50,4 +52,35 @@ pub proof fn hand_never_belies_its_labels(
 // The lower card goes first, and equal ones go Wedge, Tide, Star.
 spec fn may_go_before(a: Sign, worth_of_a: Value, b: Sign, worth_of_b: Value) -> Bool {
   worth_of_a < worth_of_b or (worth_of_a == worth_of_b and Int(script_of(a)) <= Int(script_of(b)))
+}
+
+pub fn phone_row_size(cards: Size) -> Size {
+  if cards > most_in_a_phone_row { cards.ceil_div(2) } else { cards }
+}
+
+// A distance in cards, to the right and down.
+pub data Offset { across: F64, down: Int }
+
+// Where a card lay, seen from where it lies now, both in a single row and in a phone's rows.
+pub data Slide { in_one_row: Offset, on_a_phone: Offset }
+
+// It's none for a card that has just been dealt.
+pub fn slide_of(card: Sign, before: [Sign], now: [Sign]) -> Slide? {
+  (from, to) = (try before.find(card), try now.find(card))
+  Slide {
+    in_one_row: spot(from, before.size, before.size).seen_from(spot(to, now.size, now.size)),
+    on_a_phone: spot(from, before.size, phone_row_size(before.size))
+      .seen_from(spot(to, now.size, phone_row_size(now.size))),
+  }
+}
+
+// From the middle of the top row. Each row is centered.
+fn spot(place: Size, cards: Size, row_size: Size) -> Offset {
+  row = place / row_size
+  in_its_row = min(row_size, cards - row * row_size)
+  Offset { across: F64(place % row_size) - F64(in_its_row - 1) / 2.0, down: row }
+}
+
+fn Offset.seen_from(self, other: Offset) -> Offset {
+  Offset { across: @across - other.across, down: @down - other.down }
 }

@@ -41,3 +41,13 @@ test "no two cards lie in an order that the notebook knows to be wrong" {
     }
   }
 }
+
+expect slide_of(wedge(1), [], [wedge(1)]) is none
+
+test "when a phone's two rows become one, the bottom row's first card comes up from the left" {
+  // Seven cards lie four over three, and the fifth is then the fourth of six.
+  expect slide_of(4, [0, 1, 2, 3, 4, 5, 6], [1, 2, 3, 4, 5, 6]) == Slide {
+    in_one_row: Offset { across: 0.5, down: 0 },
+    on_a_phone: Offset { across: -1.5, down: 1 },
+  }
+}
