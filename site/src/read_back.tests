@@ -285,7 +285,7 @@ test "the stele shows each scholar's reading, which keeps to that scholar's note
           marks.push("{place} .correction:not(.wrong)")
         } else {
           marks.push("{place} .correction.wrong")
-          expect tab.texts(css("{place} .wrong text")) == ["{guess}"]
+          expect tab.texts(css("{place} .wrong text")) == ["not", "{guess}"]
         }
       }
 

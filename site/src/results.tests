@@ -1,4 +1,4 @@
-import test_tabs { BrowserTab, css }
+import test_tabs { BoundingBox, BrowserTab, css, wait }
 import ./sample_match { guess_each, open_at }
 
 with test_tabs
@@ -29,7 +29,7 @@ fn ticked(tab: BrowserTab) -> List<Text> {
   tab.texts(css(".carving:has(+ .correction:not(.wrong)) text"))
 }
 
-// Each wrong guess's sign and guessed value, from the top of the stele down.
+// Each wrong guess's sign and tag, from the top of the stele down.
 fn crossed(tab: BrowserTab) -> Text {
   tab.texts(css(".carving:has(+ .wrong) text, .wrong text")).join(" ")
 }
@@ -39,19 +39,46 @@ test "the stele gilds only deciphered signs, and marks each scholar's guesses" {
   guess_each(tab, [("Gate", 7), ("Cross", 4), ("Ladle", 7), ("Knot", 2), ("Shell", 1)])
   tab.click("Seal my reading")
   expect tab.count(css(".gilded")) == 12
-  expect ticked(tab) == ["Cross", "Gate", "Ladle"] and crossed(tab) == "Knot 2 Shell 1"
+  expect ticked(tab) == ["Cross", "Gate", "Ladle"] and crossed(tab) == "Knot not 2 Shell not 1"
   expect tab.has_text(css(".stele figcaption"), "You took Shell for 1 and Knot for 2.")
 
   tab.click("Okoro's")
   expect tab.count(css(".gilded")) == 16
   expect tab.is_visible("The 16 signs that Okoro deciphered are gilded.")
   expect ticked(tab) == ["Tent", "Rake", "Cross", "Jar", "Tree"]
-  expect crossed(tab) == "Fish 2 Twins 3"
+  expect crossed(tab) == "Fish not 2 Twins not 3"
   expect tab.has_text(css(".stele figcaption"), "Okoro took Fish for 2 and Twins for 3.")
 
   tab.press("right")
   expect tab.is_visible("The 12 signs that Vance deciphered are gilded.")
-  expect crossed(tab) == "Crane 4 Kite 1 Rake 1 Fish 1 Twins 5"
+  expect crossed(tab) == "Crane not 4 Kite not 1 Rake not 1 Fish not 1 Twins not 5"
+}
+
+test "no mark on the stele hides any part of a sign, its name or a line's number" {
+  set_time_limit(120s)
+  tab = open_at(4, :revealed)
+  tab.resize(each(340, 375, 1280), 800)
+  tab.click("Vance's")
+  wait(5s)
+  expect tab.count(css(".wrong")) == 5 and tab.count(css(".wrong path")) == 0
+
+  // A sign's box leaves out its dots and wedges, which reach up to 4.5 of the tile's 48 units.
+  reach = tab.bounding_boxes(css(".carving rect"))[0].width * 4.5 / 48.0
+  signs = tab.bounding_boxes(css(".carving .strokes")).map(box => widened(box, reach))
+  words = tab.bounding_boxes(css(".carving text, .verse .numeral"))
+  expect (signs.size, words.size) == (27, 36)
+  for mark in tab.bounding_boxes(css(".correction")) {
+    expect (signs + words).all(box => not box.overlaps(mark))
+  }
+}
+
+fn widened(box: BoundingBox, by_each_side: F64) -> BoundingBox {
+  BoundingBox {
+    x: box.x - by_each_side,
+    y: box.y - by_each_side,
+    width: box.width + 2.0 * by_each_side,
+    height: box.height + 2.0 * by_each_side,
+  }
 }
 
 test "the score sheet adds up each deal and the reading" {

@@ -10,7 +10,7 @@ figcaption { margin-top: 0.3rem; color: var(--dim-sand); font-size: 0.92rem; tex
 text { fill: #3d2a12; dominant-baseline: central; text-anchor: middle; }
 .heading { font-size: 28px; font-variant: small-caps; letter-spacing: 2px; }
 .numeral { font-size: 30px; font-weight: 700; }
-.words { font-size: 17px; font-style: italic; text-anchor: start; }
+.words { font-size: 16px; font-style: italic; text-anchor: start; }
 
 .carving rect { fill: #fff3; }
 .carving text { font-size: 12px; }
@@ -20,6 +20,11 @@ text { fill: #3d2a12; dominant-baseline: central; text-anchor: middle; }
 .correction rect { fill: var(--red-ink); }
 .correction path { fill: none; stroke: #fff; stroke-linecap: round; stroke-linejoin: round; stroke-width: 2.2; }
 .correction text { fill: #fff; font-size: 18px; font-weight: 700; }
+.correction .denial { font-size: 14px; font-weight: 400; }
+
+/* An outline shows which of its two neighbors a mark belongs to. */
+.carving:has(+ .correction) rect { stroke: #22633a; stroke-width: 1.5; }
+.carving:has(+ .wrong) rect { stroke: var(--red-ink); }
 
 /* The dust is brushed from one line after another. */
 .verse { animation: brush 0.8s calc(0.3s + var(--line) * 0.35s) backwards; }

@@ -55,15 +55,15 @@ view Inscription(secret: Cipher, scholar: Seat, reading: Reading) {
       <text class="heading" x="270" y="62">"The Song of the Table"</text>
       for value in all_values {
         <g class="verse" transform="translate(0 {64 + value * 60})" style.--line={value}>
-          <path class="groove" d="M34-28H506"/>
+          <path class="groove" d="M30-28H506"/>
           for place, sign in deck.filter(sign => secret.value(sign) == value) key sign {
-            <g transform="translate({62 + place * 58} 0)" data-sign={sign}>
+            <g transform="translate({54 + place * 72} 0)" data-sign={sign}>
               <Carving sign={sign} mark={reading.mark(sign)}/>
               if reading.mark(sign) is :guessed(guess) { <Correction guess={guess} truth={value}/> }
             </g>
           }
-          <text class="numeral" x="232">"{value}"</text>
-          <text class="words" x="260">{verse(value)}</text>
+          <text class="numeral" x="260">"{value}"</text>
+          <text class="words" x="280">{verse(value)}</text>
         </g>
       }
     </svg>
@@ -94,30 +94,31 @@ view Stone() {
 
 view Carving(sign: Sign, mark: Mark) {
   <g class="carving {script_of(sign).name}" class.gilded={mark is :deciphered(_)}>
-    <rect x="-26" y="-24" width="52" height="52" rx="7"/>
+    <rect x="-24" y="-24" width="48" height="52" rx="7"/>
     <g transform="translate(0 -5) scale(1.25)"><Strokes sign={sign}/></g>
     <text y="20">{nickname(sign)}</text>
   </g>
 }
 
-// A tick for a right guess, or a cross and the value that was guessed.
+// A tick for a right guess, or "not" and the value that was guessed. It hangs on the edge of the
+// sign's tile, clear of its strokes and its name.
 view Correction(guess: Value, truth: Value) {
   live is_right = guess == truth
 
   <g
     class="correction"
     class.wrong={not @is_right}
-    transform="translate(15 -20)"
+    transform="translate(31 -5)"
     role="img"
     aria-label={if @is_right { "Guessed right" } else { "Wrongly guessed to be {guess}" }}
   >
     if @is_right {
-      <circle cx="5" r="10"/>
-      <path d="M0 0l3.5 4l6.5-8"/>
+      <circle r="10"/>
+      <path d="M-5 0l3.5 4l6.5-8"/>
     } else {
-      <rect x="-15" y="-10" width="31" height="20" rx="3"/>
-      <path d="M-10-4l8 8m0-8l-8 8"/>
-      <text x="8">"{guess}"</text>
+      <rect x="-12" y="-17" width="24" height="34" rx="3"/>
+      <text class="denial" y="-9">"not"</text>
+      <text y="7">"{guess}"</text>
     }
   </g>
 }

@@ -142,7 +142,7 @@ pub fn guesses_caption(scholar: Seat, reading: Reading, secret: Cipher) -> Text 
   })
 
   if mistakes.is_empty() { return "A tick marks each guess, and none was wrong." }
-  "A tick marks a right guess, and a cross a wrong one. "
+  "A tick marks a right guess, and “not” a wrongly guessed value. "
     + "{scholar.title} took {listed(mistakes, "and")}."
 }
 
