@@ -9,7 +9,9 @@ const most_in_a_phone_row = 6
 
 // From the lowest card up, each midway along the values that it may have.
 pub fn laid_out(hand: [Sign], possible: [List<Value>]) -> List<Sign> {
-  require possible.size == deck_size
+  require possible.size == deck_size, hand.all(sign => not possible[sign].is_empty())
+  claim terminates
+  claim never panics
   claim is_permutation(result, hand)
   claim every right, b in result {
     every a in result[..right] {
