@@ -88,6 +88,11 @@ The notebook (notebook.stet, with bounds, readings, chart_layout, findings, fore
 - **So does the chart.** A thread spans its sign's value, an arrow runs to a lower sign, and an arch joins equal ones. Each verdict has its line, unless the threads show it, and then an old line is rubbed out. Where they're drawn is only tested.
 - **The word under a card is as sure as the notebook.** A card that's marked "wins" does win its round, and one that's marked "loses" doesn't. "Top so far" means that no face-up card is higher.
 
+Your hand (hand_layout.stet):
+
+- **Laying it out only changes the cards' places.** None is lost, added or repeated, and they go by the middles of their labels, and then Wedge, Tide, Star.
+- **No two cards lie in an order that their labels show to be wrong.** So deciphered cards are in their true order. That the order also keeps to the notebook's comparisons where two labels overlap is only tested. So is that the page lays the hand out from your notebook alone, with no guess and no secret.
+
 Guesses and readings (pencil.stet, clashes.stet and sealing.stet, with game):
 
 - **A guess is never knowledge.** Guessing or rubbing out changes nothing else in the match. The evidence that the notebook is given, the face-up cards and the cards that you may translate or play are the same whatever you've guessed. That the views add no guess to them is only tested.
@@ -104,10 +109,12 @@ A save gives a new match if its key isn't one-to-one, a clue or a verdict is fal
 ### Only tested
 
 - **That the notebook says enough,** since a silent one would pass the proofs. It keeps every clue and verdict, but it doesn't search, so it misses a little. Before each play of 80 matches, an exact search finds 61,428 comparisons for the cards in your hand, and the notebook misses 296. It also misses 71 of the 38,971 values that could be ruled out for them. The test fails if it misses more. (notebook.tests) The word under a card also weighs the face-up cards one at a time, so a 2 is "unsure" against two Wedge cards that aren't 2s, though they can't both be 1s.
-- **All that the page draws.** Labels, forecasts, beads, lines, entries, findings, guesses, clashes, gilding, readings and scores are each read back in two to twelve matches that are played at random (read_back.tests), and in one known match against answers that were worked out by hand.
+- **All that the page draws.** The hand's order, labels, forecasts, beads, lines, entries, findings, guesses, clashes, gilding, readings and scores are each read back in two to twelve matches that are played at random (read_back.tests), and in one known match against answers that were worked out by hand.
 - **That the page shows no secret.** After each move of three matches with guesses in them, its words are the same when the key and the rivals' hands and clues are drawn afresh. Six of its attributes, for classes, styles and shapes, are compared at three points of another. A leak in any other attribute would get past. (secrets.tests)
 - **That a rival's guesses pay.** Over 100 matches that are played at random, they must gain each rival at least 2 points a match. They gain about 5. (game.tests)
-- That saves from before guesses and readings still open. (old_saves.tests)
+- That saves from before guesses, readings and sorted hands still open. (old_saves.tests)
+- That the card you choose is the one that's translated or played, wherever it lies, and that each card's slide starts where it lay. (hand.tests) A test's browser skips animations, so the motion itself, and that asking for less of it stops it, were only checked by hand.
+- That no mark on the stele covers a sign, in the sample match at three widths. (results.tests)
 - Shuffling, how well the rivals play, and that drawing the page never panics.
 - Saving and two tabs. The compiler checks that every save goes through one function, and tests check that it replaces only the match that was shown. (session.tests)
 - The keyboard, touch, double clicks and small screens.
@@ -123,9 +130,9 @@ It's all in site/src. A view's styles are in the .css file of the same name.
 | The rules | cipher, seats, evidence, deals, scoring, pencil, sealing, game |
 | Reasoning | bounds, notebook, readings, forecast, findings, clashes, rival |
 | State | session, study |
-| The table | app, card_table, company, prompt, hand, cards, help |
+| The table | app, card_table, company, prompt, hand, hand_layout, cards, help |
 | The notebook | notebook_page, chart, chart_layout, entry, pencil_tray, round_log |
 | The ending | last_step, stele, results |
 | Words and shapes | signs, wording, remarks |
 
-It uses Stet's look, icons, dialog, tabs and data_table. It leaves tooltips, toasts and menus, which would cover the chart or the cards that they describe; zoomable, since the chart turns sideways to fit a phone; and shortcuts, since Tab and Enter play the whole game, and a number key only means something on the sign that has the focus.
+It uses Stet's look, icons, dialog, tabs and data_table. It leaves tooltips, toasts and menus, which would cover the chart or the cards that they describe; zoomable, since the chart turns sideways to fit a phone; sortable, which is for rows that a person drags into order, while the hand sorts itself; and shortcuts, since Tab and Enter play the whole game, and a number key only means something on the sign that has the focus.
