@@ -68,37 +68,37 @@ A match that was finished before there were readings keeps its totals and its wi
 
 ### Proved
 
-No proof covers a view, or what session.stet and study.stet hand to one. So each stops at the function that works out what to draw.
+The proofs cover the rules, and the functions that work out what to show. They don't cover the page itself. So it's only tested that a click makes the move you chose, that the page gives those functions the right facts, with no guess or secret added, and that it draws and words their answers correctly.
 
 The match (game.stet, with cipher, evidence, deals, scoring, sealing and rival):
 
 - **Each script maps one-to-one onto the same nine values, for the whole match.** No move changes that key, and every clue and every verdict is true of it. Each scholar starts with a clue in each script. A card is called highest just when no other in its round is worth more.
 - **Hands and wagers are legal.** A hand has a card for each round that's left, and two more. No card is held twice, or held after it's been played in that deal. No wager is for more rounds than its deal has. That the shuffles are fair isn't proved.
-- **No move rewrites a clue, a wager or a completed round.** Clearing the table and closing a deal add none either. Each scholar translates a card of their own hand that they have no clue for, and plays one of their own. Your translation, wager and card are the ones that you chose.
+- **No move rewrites a clue, a wager or a completed round.** Only translating, wagering and playing add one. Each scholar translates and plays only their own cards, and never translates one that they have a clue for. A move of yours records just the card or the wager that it's given.
 - **A card that a rival shows is the one that it plays,** whatever you answer. Until you play, just the cards ahead of yours are shown.
 - **Wins, points, totals, the lead and the match's winners** are as "How to play" says. A total includes the sealed reading's points, and a match that's over never changes.
 - **Rivals can't peek.** Given the same hand, clues, wager and completed rounds, a rival makes the same translation, wager and play, whatever the key, the other hands, the other clues and your move or guesses may be. Its reading depends only on its clues and the completed rounds.
-- **You can't peek either.** The inscription and the rivals' readings are given out only once yours is sealed. Until then, the key and the rivals' hands and clues reach the page only through your hand and clues, the verdicts, and the rivals' wagers and cards. Their remarks and moods add nothing, and nor does what becomes of your guesses. This proof lists Game's methods by name, and package.stet stops a view from calling any other, from reading the storage and from calling `json.encode`. Neither would notice a leak by way of session.stet or forecast.stet, or a field of Game that was made public.
+- **You can't peek either.** The inscription and the rivals' readings are given out only once yours is sealed. Until then, the key and the rivals' hands and clues reach the page only through your hand and clues, the verdicts, and the rivals' wagers and cards. Their remarks and moods add nothing, and nor does what becomes of your guesses. The proof covers the questions that a view may ask of the match, and package.stet stops a view from asking any other or reading the save. Neither would notice a leak through session.stet or forecast.stet, which may ask anything, or through a field of Game that was made public.
 - **You always have a move, and each move ends without a panic.** That leaves out running out of memory or stack.
 
 The notebook (notebook.stet, with bounds, readings, chart_layout, findings, forecast and wording):
 
-- **It states only what follows from your clues and the completed rounds.** Each comparison that it makes is true under every key that fits that evidence, and it never rules out a value that such a key gives.
-- **So does what you read of it:** the text of a card's label, the signs that an entry lists as higher, equal or lower, which signs count as deciphered and are gilded, and the signs and values of "Deciphered: …". Putting those in sentences is only tested.
-- **So does the chart.** A thread spans its sign's value, an arrow runs to a lower sign, and an arch joins equal ones. Each verdict has its line, unless the threads show it, and then an old line is rubbed out. Where they're drawn is only tested.
-- **The word under a card is as sure as the notebook.** A card that's marked "wins" does win its round, and one that's marked "loses" doesn't. "Top so far" means that no face-up card is higher.
+- **It states only what follows from your clues and the completed rounds.** Each comparison that it makes is true under every key that fits that evidence, and it never rules out a value that such a key gives. That it finds most of what follows is only tested.
+- **Labels and entries are true.** A card's label allows its real value, and the signs that an entry lists as higher, equal or lower really are. A sign that's called deciphered has the value that's given for it.
+- **The chart is true.** A thread spans its sign's value, an arrow runs to a lower sign, and an arch joins equal ones. Every verdict is shown, by a line or by the threads alone. An old line stays only while the threads don't show it.
+- **The word under a card is never wrong.** A card that's marked "wins" does win its round, and one that's marked "loses" doesn't. "Top so far" means that no face-up card is higher. "Unsure" promises nothing, and can appear under a card whose result could be worked out.
 
 Your hand (hand_layout.stet):
 
-- **Laying it out only changes the cards' places.** None is lost, added or repeated, and they go by the middles of their labels, and then Wedge, Tide, Star.
-- **No two cards lie in an order that their labels show to be wrong.** So deciphered cards are in their true order. That the order also keeps to the notebook's comparisons where two labels overlap is only tested. So is that the page lays the hand out from your notebook alone, with no guess and no secret.
+- **Laying it out only changes the cards' places.** None is lost, added or repeated, and they're ordered by the middle of the range on each one's label. Cards that come out level go Wedge, Tide, Star.
+- **No two cards lie in an order that their labels show to be wrong.** So deciphered cards are in their true order. Where two labels overlap, it's only tested that the cards keep to any order that the notebook knows.
 
 Guesses and readings (pencil.stet, clashes.stet and sealing.stet, with game):
 
-- **A guess is never knowledge.** Guessing or rubbing out changes nothing else in the match. The evidence that the notebook is given, the face-up cards and the cards that you may translate or play are the same whatever you've guessed. That the views add no guess to them is only tested.
-- **Until sealing, any bead of a sign that isn't deciphered can be guessed, and nothing else can.** No value is guessed twice in a script. A new guess rubs out just the one that had its value there. That the page says so is only tested.
-- **A translation or a round rubs out just the guesses that it rules out or confirms,** and records which and why. Putting that in sentences is only tested.
-- **Two guesses are found to clash just when they go against the notebook's comparison.** So two that could both be right never are.
+- **A guess is never knowledge.** Guessing or rubbing out changes nothing else in the match. The evidence that the notebook is given, the face-up cards and the cards that you may translate or play are the same whatever you've guessed.
+- **Until sealing, any bead of a sign that isn't deciphered can be guessed, and nothing else can.** No value is guessed twice in a script. A new guess rubs out just the one that had its value there.
+- **A translation or a round rubs out just the guesses that it rules out or confirms,** and records which and why.
+- **Two guesses are found to clash just when they go against the notebook's comparison.** So two that could both be right never clash.
 - **No reading gives a sign a value that its scholar's notebook has ruled out, or gives two signs of a script the same value.** It has all of that scholar's deciphered signs, and those are right. Yours also has your guesses, and nothing else.
 - **A reading earns 2 for each right sign, and loses 1 for each wrong one.** The counts that are shown beside the points, and at the last step, are only tested.
 
