@@ -26,3 +26,34 @@ All but the second were on the built page, in Chromium.
 - 124 translations, wagers, cards and readings of rivals, made again with another key and with the other scholars' hands and clues changed. None differed.
 - Double clicks and taps, a held Enter, the slide frame by frame, reduced motion, and windows from 320 to 1920 pixels wide.
 - Two tabs, in turn and at once, which ended on the same match. Full storage, which gives a notice. Edited saves, which load as the README says, and fool only whoever edits them.
+
+## 2027-01-08, a second look, at f16410d
+
+This one looked at what the first left: the chart and its buttons, the dialogs, the ending, and the browser's own settings. One small bug, on a phone. None in the rules, the scores, saving, or anything that the page states. The code hasn't changed since the first review, so its bug is still open.
+
+### Bug: on a phone, a tap on an entry goes through it to a hidden sign
+
+- **Input.** Open the sample match at 390 × 844, before its first move. Scroll Tree to the middle of the screen and tap it, so that its entry and "Guess Tree" cover the foot of the screen. Now tap the entry just to the right of "The same, none known", about 210 across and 724 down.
+- **Right answer.** Nothing changes, or the entry closes. It's solid paper, and no sign can be seen there.
+- **What it did.** It chose Kite, which lay behind the entry. The entry became Kite's, and the buttons in the same place became "Guess Kite", so the next number goes to a sign that the player never chose. Jar, Reed and Crown lie behind it too.
+
+### For the owner to decide
+
+- **A bead can't be chosen.** The README and "How to play" say to click a sign "and choose one of its beads", and the legend shows a bead as a dot on the thread. Click Tree and then its dot at 7, and nothing is guessed. Typing 7 after that does nothing either, though "Guess Tree" is still open. On a phone, a tap on the dot at 5 closes the buttons. Only the numbered buttons under the chart take the guess.
+- **In a dark high-contrast theme, the chart can hardly be read.** With forced colors, as Windows has, the paper turns black and the ink stays dark brown. The numerals 1 to 9 are barely there, and the older arrows and arches all but vanish. A light theme is fine.
+- **The slow second tap reaches further than the first review found,** and needs no news of guesses. Each of these is two taps in one spot, 0.6 seconds apart. Those that were tried at 0.35 seconds or less did no harm.
+  - At the first play of the sample match's second deal, "Keep playing" (390 × 844) or "Back to the table" (375 × 667) also plays the card behind it, for good. "Abandon it" spends the new match's first translation.
+  - A sign near the foot of a phone's screen is covered by its own buttons. With guesses of 4 for Gate and 5 for Tree, tapping Tree twice there changes it to 4 and rubs out Gate's. The page mentions only Gate's.
+- **On a phone on its side, an entry opens out of sight.** At 844 × 390, tapping Bow marks the chart, but its entry is some 200 pixels below the screen. At 1024 × 768 it's just below. An upright phone keeps it in view.
+- **"Unsure" hides a certain result about 1 time in 55,** a gap that the README names. That's 32 of 1,761 such cards in 60 matches, with both rivals' cards face up. Even a known 1 is "unsure" against two Tide cards, which it can't beat.
+
+### What was tried
+
+All on the built page, in Chromium, with touch and forced colors emulated, and no real screen reader.
+
+- 80 whole matches, half on a phone's chart, played to learn the most, to learn the least, to tie and to win, with wagers of none or all and up to 20 guesses a move. They deciphered 7 to 25 signs, and had 7 three-way ties. A separate checker read back 36,000 lines, 49,000 tags, 194 clashes, each finding and piece of news, the Rounds page, the last step's counts and all three readings on the stele. All were right. No ruled-out value came back, and the next match kept no line, tag or entry of the last.
+- 715 "wins" and "loses" against an exact solver. None was wrong.
+- Guessing and rubbing out by keyboard, and a tap on each of the 27 signs in two deals.
+- Leaving each dialog by its buttons and by Escape. At 13 window sizes, a second tap can't land on "Seal my reading" or "Dig up another deck".
+- Back and a frozen tab while another tab played on, storage that's blocked, storage cleared with two tabs open, and storage that filled and was then freed. Each went on with the right match, or a new one once cleared, and a failed save gave a notice.
+- A 24-pixel default font, and a processor slowed six times, where the last deal's first moves took at most 0.3 seconds.
