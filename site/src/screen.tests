@@ -1,0 +1,43 @@
+// Steps that go by places on the screen, as a finger does, and not by what's meant to be there.
+import test_tabs { BrowserTab, css, open_blank_tab, wait }
+import ./chart_layout { Point }
+import ./deals { Deal }
+import ./game { Phase }
+import ./sample_match { show }
+import ./samples { game_at }
+
+// Opens the sample match on a touch screen.
+pub fn open_phone(size: (Int, Int), deal: Deal, phase: Phase) -> BrowserTab {
+  tab = open_blank_tab()
+  tab.add_touch_screen()
+  tab.resize(size.0, size.1)
+  tab.visit("/")
+  show(tab, game_at(1, deal, phase))
+  tab
+}
+
+pub fn middle_of(tab: BrowserTab, target: Str) -> Point {
+  box = tab.bounding_box(target)
+  Point { x: box.x + box.width / 2.0, y: box.y + box.height / 2.0 }
+}
+
+// Scrolls until the target's middle is this far down the screen.
+pub fn scroll_to(tab: BrowserTab, target: Str, y: F64) {
+  tab.hover(css("h1"))
+  tab.scroll_by(css("h1"), 0.0, middle_of(tab, target).y - y)
+  wait(2s)
+  expect (middle_of(tab, target).y - y).abs() < 1.0
+}
+
+// The element that a step can name to reach this spot, and the spot's place in it.
+fn surface_at(tab: BrowserTab, spot: Point) -> (Text, F64, F64) {
+  surface = css(if tab.count(css("dialog")) > 0 { "dialog" } else { "html" })
+  box = tab.bounding_box(surface)
+  (surface, spot.x - box.x, spot.y - box.y)
+}
+
+pub fn tap_at(tab: BrowserTab, spot: Point) {
+  (surface, x, y) = surface_at(tab, spot)
+  tab.finger_down(surface, x, y)
+  tab.finger_up()
+}
