@@ -1,7 +1,10 @@
 // A second tap or click in one place, when the first has changed what lies there.
+import random { Rng }
 import test_tabs { BrowserTab, css, wait }
-import ./sample_match { card, guess_each, hand_of, open_at, saved_guesses, token }
-import ./screen { middle_of, open_phone, scroll_to, tap_at }
+import ./chart_layout { Point }
+import ./sample_match { card, guess_each, hand_of, open_at, saved_guesses, show, token }
+import ./samples { game_at }
+import ./screen { Pointer, middle_of, open_for, press_at, scroll_to, tap_at }
 
 with test_tabs
 
@@ -15,7 +18,7 @@ fn tap_twice(tab: BrowserTab, target: Str, gap: Duration) {
 
 test "a slow second tap on a wager plays no card, and a later one does" {
   set_time_limit(120s)
-  tab = open_phone(each((320, 640), (390, 844)), 1, :translating)
+  tab = open_for(:finger, each((320, 640), (390, 844)), 1, :translating)
   guess_each(tab, [("Rake", 8), ("Tree", 3)])
   tab.click(card("Rake"))
   tap_twice(tab, "Wager 1", each(600ms, 900ms))
@@ -32,7 +35,7 @@ test "a slow second tap on a dialog's button doesn't play the card behind it" {
     ((390, 844), "New match", "Keep playing"),
     ((375, 667), "How to play", "Back to the table"),
   )
-  tab = open_phone(size, 2, :playing)
+  tab = open_for(:finger, size, 2, :playing)
   tab.tap(opener)
   tab.focus(closer)
   tap_twice(tab, closer, 600ms)
@@ -40,17 +43,70 @@ test "a slow second tap on a dialog's button doesn't play the card behind it" {
 }
 
 test "a slow second tap on Abandon it doesn't spend the new match's translation" {
-  tab = open_phone((390, 844), 2, :playing)
+  tab = open_for(:finger, (390, 844), 2, :playing)
   tab.tap("New match")
   tap_twice(tab, "Abandon it", 600ms)
   expect tab.is_visible("Deal 1 of 4") and tab.is_visible("Choose one of your cards to translate.")
 }
 
 test "a slow second tap on a sign doesn't press the button that has covered it" {
-  tab = open_phone((390, 844), 1, :translating)
+  tab = open_for(:finger, (390, 844), 1, :translating)
   guess_each(tab, [("Gate", 4), ("Tree", 5)])
   tab.click("Done")
   scroll_to(tab, token("Tree"), 815.0)
   tap_twice(tab, token("Tree"), 600ms)
   expect saved_guesses(tab) == ["Gate 4", "Tree 5"]
+}
+
+// Presses somewhere on a control, and then again, up to 10 pixels off and under a second later. The
+// match and the dialogs must be as the first press left them.
+fn fumble(tab: BrowserTab, pointer: Pointer, target: Str, edit rng: Rng) {
+  tab.hover(target)
+  wait(1100ms)
+  (box, middle) = (tab.bounding_box(target), middle_of(tab, target))
+  first = Point {
+    x: middle.x + (rng.float() - 0.5) * box.width / 3.0,
+    y: middle.y + (rng.float() - 0.5) * box.height / 2.0,
+  }
+
+  before = outcome(tab)
+  press_at(tab, pointer, first)
+  wait(Duration.from_ms(rng.between(50, 950)))
+  meant = outcome(tab)
+  expect meant != before
+  second = Point { x: first.x + rng.float() * 14.0 - 7.0, y: first.y + rng.float() * 14.0 - 7.0 }
+  press_at(tab, pointer, second)
+  expect outcome(tab) == meant
+  wait(1100ms)
+}
+
+fn outcome(tab: BrowserTab) -> (Text?, Int) {
+  (tab.stored(:local, "match"), tab.count(css("dialog")))
+}
+
+test "no control's press, if it's repeated within a second, does any more than it did once" {
+  set_time_limit(240s)
+  (pointer, size) = each(
+    (Pointer.finger, (320, 640)),
+    (Pointer.finger, (390, 844)),
+    (Pointer.finger, (844, 390)),
+    (Pointer.mouse, (1366, 768)),
+  )
+  var rng = random.new(size.0)
+  tab = open_for(pointer, size, 1, :translating)
+  tab.set_frame_rate(10)
+  guess_each(tab, [("Rake", 8), ("Tree", 3)])
+  for target in [
+    "Guess 4 for Tree", "Rub out", "Guess 3 for Tree", card("Rake"), "Wager 1",
+    "How to play", "Back to the table", "New match", "Keep playing",
+    card("Rake"), "Next round", card("Tree"), "Next round", card("Wave"), "Next round",
+    card("Reed"), "Score the deal", "Next deal", "New match", "Abandon it",
+  ] {
+    fumble(tab, pointer, target, edit rng)
+  }
+
+  show(tab, game_at(1, 4, :scored))
+  for target in ["On to the reading", "Seal my reading", "Dig up another deck"] {
+    fumble(tab, pointer, target, edit rng)
+  }
 }

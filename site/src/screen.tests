@@ -6,10 +6,12 @@ import ./game { Phase }
 import ./sample_match { show }
 import ./samples { game_at }
 
-// Opens the sample match on a touch screen.
-pub fn open_phone(size: (Int, Int), deal: Deal, phase: Phase) -> BrowserTab {
+pub type Pointer = finger | mouse
+
+// Opens the sample match, on a touch screen if it's for a finger.
+pub fn open_for(pointer: Pointer, size: (Int, Int), deal: Deal, phase: Phase) -> BrowserTab {
   tab = open_blank_tab()
-  tab.add_touch_screen()
+  if pointer == :finger { tab.add_touch_screen() }
   tab.resize(size.0, size.1)
   tab.visit("/")
   show(tab, game_at(1, deal, phase))
@@ -40,4 +42,19 @@ pub fn tap_at(tab: BrowserTab, spot: Point) {
   (surface, x, y) = surface_at(tab, spot)
   tab.finger_down(surface, x, y)
   tab.finger_up()
+}
+
+pub fn move_mouse_to(tab: BrowserTab, spot: Point) {
+  (surface, x, y) = surface_at(tab, spot)
+  tab.point_at(surface, x, y)
+}
+
+pub fn click_at(tab: BrowserTab, spot: Point) {
+  move_mouse_to(tab, spot)
+  tab.pointer_down()
+  tab.pointer_up()
+}
+
+pub fn press_at(tab: BrowserTab, pointer: Pointer, spot: Point) {
+  if pointer == :finger { tap_at(tab, spot) } else { click_at(tab, spot) }
 }
