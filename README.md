@@ -17,6 +17,7 @@ It's a web page of HTML and SVG, written in Stet. Stet's pages are experimental,
 - **The notebook doesn't search.** It says nothing false, but it misses about one comparison in 200, and now and then a sign that could be deciphered or a card that's sure to win or lose.
 - **A player who reads or edits the save isn't stopped.** The key is in the saved match, and only a server could hide it.
 - **A save that can't be read gets no notice.** The page deals a new match.
+- **The page can't know what a second tap meant.** One that comes a second or more after the first, or over 10 pixels from it, acts on whatever is there. One that's sooner and closer is dropped if its control is new there, even if you meant it. For the first half second, Stet's own guard against double taps allows a finger about 30 pixels.
 
 ## How to play
 
@@ -32,6 +33,10 @@ After the last deal, each scholar seals a **reading**. The most points wins the 
 A card that you've already deduced can still be translated, but it says that this would teach nothing.
 
 Point at a sign, or tap it in the notebook, to see what's known to be above and below it. The match is kept in the browser from the moment it's dealt, so a reload doesn't lose it, and every tab shows the same one. If another tab has moved on unnoticed, a click only brings this one up to date. From your first move until the inscription, "New match" asks before it abandons anything. If another tab moves while it's asking, a yes does nothing.
+
+### A second tap
+
+For one second after a tap or click, another within 10 pixels of it does nothing if a different control has come under that spot. A dialog's backdrop is a control too. A press elsewhere, one on the same control or on a neighbor that was there already, and any key all count at once. A press that's dropped doesn't start the second again, and using a control elsewhere ends it early.
 
 ### Your hand
 
@@ -117,6 +122,7 @@ A save gives a new match if its key isn't one-to-one, a clue or a verdict is fal
 - That no mark on the stele covers a sign, in the sample match at three widths. (results.tests)
 - Shuffling, how well the rivals play, and that drawing the page never panics.
 - Saving and two tabs. The compiler checks that every save goes through one function, and tests check that it replaces only the match that was shown. (session.tests)
+- That a repeated tap or click makes no move of its own. The controls of a deal, the guesses, the dialogs and the ending are each pressed twice at random, in four windows. (presses.tests)
 - The keyboard, touch, double clicks and small screens.
 
 Besides being in the save, the key and the deals come from one 32-bit seed, which a program could search for from your first hand and clues.
@@ -129,7 +135,7 @@ It's all in site/src. A view's styles are in the .css file of the same name.
 |-|-|
 | The rules | cipher, seats, evidence, deals, scoring, pencil, sealing, game |
 | Reasoning | bounds, notebook, readings, forecast, findings, clashes, rival |
-| State | session, study |
+| State | session, study, presses |
 | The table | app, card_table, company, prompt, hand, hand_layout, cards, help |
 | The notebook | notebook_page, chart, chart_layout, entry, pencil_tray, round_log |
 | The ending | last_step, stele, results |

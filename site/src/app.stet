@@ -6,6 +6,7 @@ import ./cards { StylusMarks }
 import ./help { HowToPlay }
 import ./notebook_page { NotebookPage }
 import ./pencil { Pencil }
+import ./presses { drop_stray_presses }
 import ./results { Results }
 import ./session
 import ./stele { Stele }
@@ -14,7 +15,7 @@ import ./stele { Stele }
 claim never uses Storage.set except [session.save_in_place_of]
 
 view Page() {
-  <div class="page dark">
+  <div class="page dark" on.mount={drop_stray_presses()}>
     <StylusMarks/>
     <Masthead/>
     <main class="tent">

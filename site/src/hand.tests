@@ -32,6 +32,7 @@ test "the hand goes from lowest to highest, and the middle card is the one that'
   middle = css(".hand button:nth-child(2)")
   if each(false, true) { tab.press_in(middle, "enter") } else { tab.click(middle) }
   expect tab.texts(css(".you .highest .nickname")) == ["Dart"] and hand_of(tab) == ["Rake", "Reed"]
+  wait(1s)
   tab.click("Score the deal")
   expect tab.texts(css(".earned b")) == ["+11", "+12", "+12"]
 }
@@ -168,6 +169,7 @@ test "a card that's left over and dealt again doesn't slide from its place in th
   play_deal(tab, "Rake", ["Rake", "Wave", "Reed", "Jar"])
   tab.click("Score the deal")
   expect hand_of(tab).has("Tree") and tab.count(css(".sliding")) == 2
+  wait(1s)
   tab.click("Next deal")
   expect hand_of(tab).has("Tree") and tab.count(css(".sliding")) == 0
 }
@@ -184,6 +186,7 @@ test "the whole sample match, with its cards wherever they lie, ends as it alway
   for (translated, cards) in deals {
     play_deal(tab, translated, cards)
     tab.click("Score the deal")
+    wait(1s)
     tab.click(if cards.size == 7 { "On to the reading" } else { "Next deal" })
   }
 

@@ -19,6 +19,7 @@ test "a fresh match can be played to its end" {
     }
 
     expect tab.count(css(".hand button")) == 2
+    wait(1s)
     tab.click(if rounds == 7 { "On to the reading" } else { "Next deal" })
   }
 

@@ -3,8 +3,8 @@ import random { Rng }
 import test_tabs { BrowserTab, css, wait }
 import ./chart_layout { Point }
 import ./sample_match { card, guess_each, hand_of, open_at, saved_guesses, show, token }
-import ./samples { game_at }
-import ./screen { Pointer, middle_of, open_for, press_at, scroll_to, tap_at }
+import ./samples { game_at, step }
+import ./screen { Pointer, click_at, middle_of, open_for, press_at, scroll_to, tap_at }
 
 with test_tabs
 
@@ -56,6 +56,67 @@ test "a slow second tap on a sign doesn't press the button that has covered it" 
   scroll_to(tab, token("Tree"), 815.0)
   tap_twice(tab, token("Tree"), 600ms)
   expect saved_guesses(tab) == ["Gate 4", "Tree 5"]
+}
+
+test "a slow second click on How to play doesn't close it by its backdrop, until a second is up" {
+  tab = open_for(:mouse, (1366, 768), 1, :playing)
+  spot = middle_of(tab, "How to play")
+  for (pause, dialogs) in [(0s, 1), (990ms, 1), (10ms, 0)] {
+    wait(pause)
+    click_at(tab, spot)
+    expect tab.count(css("dialog")) == dialogs
+  }
+}
+
+// Clicks "Score the deal", which puts "Next deal" in its place, and gives the spot.
+fn score_the_deal(tab: BrowserTab) -> Point {
+  var game = game_at(1, 1, :judged)
+  while game.phase != :judged or game.rounds_left() > 0 { step(edit game) }
+
+  show(tab, game)
+  spot = middle_of(tab, "Score the deal")
+  click_at(tab, spot)
+  wait(600ms)
+  spot
+}
+
+test "a click that's over 10 pixels off counts at once, and so does a key" {
+  set_time_limit(120s)
+  tab = open_for(:mouse, (1366, 768), 1, :judged)
+  spot = score_the_deal(tab)
+  click_at(tab, Point { x: spot.x + 8.0, y: spot.y + 5.0 })
+  expect tab.is_visible("Deal 1 is over.")
+  if each(false, true) {
+    tab.press("enter")
+  } else {
+    click_at(tab, Point { x: spot.x + 9.0, y: spot.y + 7.0 })
+  }
+
+  expect tab.is_visible("Deal 2 of 4")
+}
+
+test "a click on nothing doesn't cut the second short, but one on another control does" {
+  set_time_limit(120s)
+  (between, deal) = each((css("h1"), "Deal 1 of 4"), (token("Tree"), "Deal 2 of 4"))
+  tab = open_for(:mouse, (1366, 768), 1, :judged)
+  spot = score_the_deal(tab)
+  tab.click(between)
+  click_at(tab, spot)
+  expect tab.texts(css(".progress")) == [deal]
+}
+
+test "a second click counts at once on the same control, or on a neighbor that was there already" {
+  tab = open_for(:mouse, (1366, 768), 1, :translating)
+  for is_open in ["true", "false", "true"] {
+    tab.click(token("Tree"))
+    expect tab.attribute(token("Tree"), "aria-pressed") == is_open
+  }
+
+  five = tab.bounding_box("Guess 5 for Tree")
+  for (x, guesses) in [(five.x + 2.0, "Tree 5"), (five.x - 6.0, "Tree 4")] {
+    click_at(tab, Point { x, y: five.y + five.height / 2.0 })
+    expect saved_guesses(tab) == [guesses]
+  }
 }
 
 // Presses somewhere on a control, and then again, up to 10 pixels off and under a second later. The

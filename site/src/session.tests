@@ -38,6 +38,7 @@ test "a button changes the saved match just when that's the one shown, and else 
 
   for newer in [same_phase_again(shown), game_at(2, shown.deal, phase), game_at(2, 3, :playing)] {
     show(tab, newer)
+    tab.hover(css("h1"))
     caught_up = tab.texts(css("main"))
     show(tab, shown)
     for button in buttons(tab) {
