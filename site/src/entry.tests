@@ -1,7 +1,10 @@
 // In a narrow window, an entry lies over the foot of the chart.
-import test_tabs { css, wait }
-import ./sample_match { saved_guesses, token }
-import ./screen { middle_of, open_for, scroll_to, tap_at }
+import test_tabs { BoundingBox, BrowserTab, css, wait }
+import ./chart_layout { Point }
+import ./sample_match { guess_each, saved_guesses, token }
+import ./screen {
+  Pointer, click_at, middle, middle_of, move_mouse_to, open_for, press_at, scroll_to, tap_at,
+}
 
 with test_tabs
 
@@ -19,4 +22,63 @@ test "a tap on an entry doesn't choose the sign behind it" {
 
   tab.tap("Guess 7 for Tree")
   expect saved_guesses(tab) == ["Tree 7"]
+}
+
+// Leaves a line of news under any entry, and no sign chosen.
+fn open_with_news(pointer: Pointer) -> BrowserTab {
+  tab = open_for(pointer, (390, 844), 2, :judged)
+  tab.set_frame_rate(10)
+  guess_each(tab, [("Gate", 4), ("Tree", 4)])
+  tab.click("Done")
+  tab
+}
+
+fn is_within(spot: Point, box: BoundingBox) -> Bool {
+  box.x <= spot.x <= box.x + box.width and box.y <= spot.y <= box.y + box.height
+}
+
+test "no press on an entry or its news changes anything, whatever lies behind" {
+  set_time_limit(240s)
+  pointer = each(Pointer.finger, Pointer.mouse)
+  tab = open_with_news(pointer)
+
+  // Tree's entry has buttons under it, and Rake's hasn't.
+  for name in ["Tree", "Rake"] {
+    scroll_to(tab, token(name), 400.0)
+    press_at(tab, pointer, middle_of(tab, token(name)))
+    before = (tab.screen(), tab.stored(:local, "match"))
+    covers = [tab.bounding_box(css(".slip")), tab.bounding_box(css(".pencil-news"))]
+    hidden = tab.bounding_boxes(css(".token > rect"))
+      .map(box => middle(box))
+      .filter(spot => covers.any(cover => is_within(spot, cover)))
+    expect hidden.size >= 4
+    for spot in hidden {
+      wait(1s)
+      press_at(tab, pointer, spot)
+      expect (tab.screen(), tab.stored(:local, "match")) == before
+      expect tab.is_focused(token(name))
+    }
+  }
+}
+
+// An entry that covered its sign would either flicker or let a click through.
+test "wherever a mouse points at a sign, its entry is on screen and clear of it" {
+  set_time_limit(240s)
+  tab = open_with_news(:mouse)
+  for height in [830.0, 790.0, 750.0, 710.0, 670.0, 500.0] {
+    for name in ["Tree", "Wave"] {
+      scroll_to(tab, token(name), height)
+      spot = middle_of(tab, token(name))
+      move_mouse_to(tab, spot)
+      wait(1s)
+      (sign, slip) = (tab.bounding_box(token(name)), tab.bounding_box(css(".slip")))
+      expect tab.texts(css(".entry .sign-chip")) == [name]
+      expect not slip.overlaps(sign) and not tab.bounding_box(css(".pencil-news")).overlaps(sign)
+      expect 0.0 <= slip.y and slip.y + slip.height <= 844.5
+
+      click_at(tab, spot)
+      expect tab.attribute(token(name), "aria-pressed") == "true"
+      tab.press("escape")
+    }
+  }
 }

@@ -1,5 +1,5 @@
 // Steps that go by places on the screen, as a finger does, and not by what's meant to be there.
-import test_tabs { BrowserTab, css, open_blank_tab, wait }
+import test_tabs { BoundingBox, BrowserTab, css, open_blank_tab, wait }
 import ./chart_layout { Point }
 import ./deals { Deal }
 import ./game { Phase }
@@ -18,10 +18,11 @@ pub fn open_for(pointer: Pointer, size: (Int, Int), deal: Deal, phase: Phase) ->
   tab
 }
 
-pub fn middle_of(tab: BrowserTab, target: Str) -> Point {
-  box = tab.bounding_box(target)
+pub fn middle(box: BoundingBox) -> Point {
   Point { x: box.x + box.width / 2.0, y: box.y + box.height / 2.0 }
 }
+
+pub fn middle_of(tab: BrowserTab, target: Str) -> Point { middle(tab.bounding_box(target)) }
 
 // Scrolls until the target's middle is this far down the screen.
 pub fn scroll_to(tab: BrowserTab, target: Str, y: F64) {
