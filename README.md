@@ -32,7 +32,9 @@ After the last deal, each scholar seals a **reading**. The most points wins the 
 
 A card that you've already deduced can still be translated, but it says that this would teach nothing.
 
-Point at a sign, or tap it in the notebook, to see what's known to be above and below it. The match is kept in the browser from the moment it's dealt, so a reload doesn't lose it, and every tab shows the same one. If another tab has moved on unnoticed, a click only brings this one up to date. From your first move until the inscription, "New match" asks before it abandons anything. If another tab moves while it's asking, a yes does nothing.
+Point at a sign, or tap it in the notebook, to see what's known to be above and below it. In a narrow window that entry lies over the foot of the chart, or just above the sign that you're pointing at if it would hide it. A tap or click on an entry changes nothing.
+
+The match is kept in the browser from the moment it's dealt, so a reload doesn't lose it, and every tab shows the same one. If another tab has moved on unnoticed, a click only brings this one up to date. From your first move until the inscription, "New match" asks before it abandons anything. If another tab moves while it's asking, a yes does nothing.
 
 ### A second tap
 
@@ -123,6 +125,7 @@ A save gives a new match if its key isn't one-to-one, a clue or a verdict is fal
 - Shuffling, how well the rivals play, and that drawing the page never panics.
 - Saving and two tabs. The compiler checks that every save goes through one function, and tests check that it replaces only the match that was shown. (session.tests)
 - That a repeated tap or click makes no move of its own. The controls of a deal, the guesses, the dialogs and the ending are each pressed twice at random, in four windows. (presses.tests)
+- That no press goes through an entry to a sign behind it, and that an entry keeps clear of the sign that a mouse is on, at 390 × 844. (entry.tests)
 - The keyboard, touch, double clicks and small screens.
 
 Besides being in the save, the key and the deals come from one 32-bit seed, which a program could search for from your first hand and clues.

@@ -1,5 +1,5 @@
 /* It stays in view while any of the chart does. */
-.open { position: sticky; z-index: 1; bottom: 0; pointer-events: auto; }
+.open { position: sticky; z-index: 1; bottom: 0; }
 
 .tray {
   display: flex;

@@ -5,7 +5,11 @@ import ./readings { is_deciphered, standings_against }
 import ./session
 
 var pointed: Sign? = none
+var is_pointing_in_chart = false
 pub var pinned: Sign? = none
+
+// The sign of the chart that the pointer is on. A card can be pointed at too, but isn't this.
+pub live under_pointer: Sign? = if @is_pointing_in_chart { @pointed } else { none }
 
 pub live subject: Sign? = if @pointed is none { @pinned } else { @pointed }
 
@@ -22,7 +26,10 @@ pub live guessable: Sign? = match @pinned {
   else => none
 }
 
-pub fn point_at(sign: Sign?) { @pointed = sign }
+pub fn point_at(sign: Sign?, in_chart: Bool = false) {
+  @pointed = sign
+  @is_pointing_in_chart = in_chart
+}
 
 pub fn toggle_pin(sign: Sign) {
   @pinned = if @pinned == sign { none } else { sign }
