@@ -10,7 +10,9 @@ import ./wording { pencil_news }
 pub view PencilTray() {
   <div class="pencil" class.open={study.guessable is not none}>
     if study.guessable is some(sign) { <Tray sign={sign} key={sign}/> }
-    <p class="pencil-news" role="status" on.mousedown.prevent={}>{pencil_news(session.pencil.erased)}</p>
+    <p class="pencil-news" role="status" on.mousedown.prevent={}>
+      {pencil_news(session.pencil.erased)}
+    </p>
   </div>
 }
 
