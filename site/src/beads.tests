@@ -3,7 +3,7 @@ import test_tabs { BrowserTab, css, wait }
 import ./chart_layout { Point }
 import ./game { Phase }
 import ./sample_match { saved_guesses, sign_named, token }
-import ./screen { click_at, middle_of, open_for, scroll_to, tap_at }
+import ./screen { Pointer, click_at, is_within, middle_of, open_for, press_at, scroll_to, tap_at }
 
 with test_tabs
 
@@ -48,4 +48,42 @@ test "a value that's ruled out guesses nothing, and nor does any bead once the r
   before = tab.stored(:local, "match")
   click_at(tab, bead(tab, name, value))
   expect tab.stored(:local, "match") == before
+}
+
+test "each place on the open sign's thread does what its button does, and none beside it guesses" {
+  set_time_limit(240s)
+  (pointer, size) = each((Pointer.finger, (320, 640)), (Pointer.mouse, (1366, 768)))
+  tab = open_for(pointer, size, 3, :playing)
+  tab.set_frame_rate(10)
+
+  // Gate hangs between two beads, and Flag on one. The others are the threads on either side.
+  for (left, name, right) in [("Mill", "Gate", "Cross"), ("Tree", "Flag", "Bolt")] {
+    if pointer == :finger { scroll_to(tab, token(name), 200.0) }
+    tab.click(token(name))
+    offered = tab.texts(css(".tray .values button"))
+    signs = tab.bounding_boxes(css(".token > rect"))
+    for thread in [left, name, right] {
+      for value in 1..=9 {
+        spot = bead(tab, thread, value)
+        if signs.any(sign => is_within(spot, sign)) { continue }
+        tab.press("8")
+        expect saved_guesses(tab) == ["{name} 8"]
+        wait(1s)
+        press_at(tab, pointer, spot)
+        guess = if thread == name and offered.has("{value}") { value } else { 8 }
+        expect saved_guesses(tab) == ["{name} {guess}"]
+      }
+    }
+  }
+}
+
+test "a tap on a guess's tag doesn't guess the bead beside it" {
+  // Flag hangs on its bead at 6, so that tag lies toward the 7.
+  tab = open_for(:finger, (390, 844), 3, :playing)
+  scroll_to(tab, token("Flag"), 300.0)
+  tab.tap(token("Flag"))
+  tab.tap("Guess 6 for Flag")
+  wait(1s)
+  tap_at(tab, middle_of(tab, css(".tag")))
+  expect saved_guesses(tab) == ["Flag 6"]
 }

@@ -1,9 +1,8 @@
 // In a narrow window, an entry lies over the foot of the chart.
-import test_tabs { BoundingBox, BrowserTab, css, wait }
-import ./chart_layout { Point }
+import test_tabs { BrowserTab, css, wait }
 import ./sample_match { guess_each, saved_guesses, token }
 import ./screen {
-  Pointer, click_at, middle, middle_of, move_mouse_to, open_for, press_at, scroll_to, tap_at,
+  Pointer, click_at, is_within, middle, middle_of, move_mouse_to, open_for, press_at, scroll_to, tap_at,
 }
 
 with test_tabs
@@ -31,10 +30,6 @@ fn open_with_news(pointer: Pointer) -> BrowserTab {
   guess_each(tab, [("Gate", 4), ("Tree", 4)])
   tab.click("Done")
   tab
-}
-
-fn is_within(spot: Point, box: BoundingBox) -> Bool {
-  box.x <= spot.x <= box.x + box.width and box.y <= spot.y <= box.y + box.height
 }
 
 test "no press on an entry or its news changes anything, whatever lies behind" {

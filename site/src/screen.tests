@@ -24,6 +24,10 @@ pub fn middle(box: BoundingBox) -> Point {
 
 pub fn middle_of(tab: BrowserTab, target: Str) -> Point { middle(tab.bounding_box(target)) }
 
+pub fn is_within(spot: Point, box: BoundingBox) -> Bool {
+  box.x <= spot.x <= box.x + box.width and box.y <= spot.y <= box.y + box.height
+}
+
 // Scrolls until the target's middle is this far down the screen.
 pub fn scroll_to(tab: BrowserTab, target: Str, y: F64) {
   tab.hover(css("h1"))
