@@ -48,7 +48,7 @@ Where a phone shows two rows, the order runs along the top one and then the bott
 
 ### Guesses
 
-Until you seal your reading, you can pencil in one value for any sign that isn't deciphered, change it or rub it out. Click or tap the sign in the chart, and choose one of its beads. With a keyboard, go to the sign and type the value, or Delete to rub it out. Or press Enter, Tab to a value, and Escape to go back.
+Until you seal your reading, you can pencil in one value for any sign that isn't deciphered, change it or rub it out. Click or tap the sign in the chart, and choose one of its beads, or one of the numbered buttons that open. You can then still type a value. A bead that lies under the sign itself is left to the buttons. With a keyboard, go to the sign and type the value, or Delete to rub it out. Or press Enter, Tab to a value, and Escape to go back.
 
 - A script has each value once, so guessing it again there rubs out the earlier guess.
 - A guess that a translation or a round rules out is rubbed out. So is one whose sign is deciphered at that value, and then you're told that you were right.
@@ -126,6 +126,7 @@ A save gives a new match if its key isn't one-to-one, a clue or a verdict is fal
 - Saving and two tabs. The compiler checks that every save goes through one function, and tests check that it replaces only the match that was shown. (session.tests)
 - That a repeated tap or click makes no move of its own. The controls of a deal, the guesses, the dialogs and the ending are each pressed twice at random, in four windows. (presses.tests)
 - That no press goes through an entry to a sign behind it, and that an entry keeps clear of the sign that a mouse is on, at 390 × 844. (entry.tests)
+- That a bead does what its button does, and that other signs' beads and ruled-out values guess nothing. (beads.tests)
 - The keyboard, touch, double clicks and small screens.
 
 Besides being in the save, the key and the deals come from one 32-bit seed, which a program could search for from your first hand and clues.

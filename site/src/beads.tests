@@ -87,3 +87,15 @@ test "a tap on a guess's tag doesn't guess the bead beside it" {
   tap_at(tab, middle_of(tab, css(".tag")))
   expect saved_guesses(tab) == ["Flag 6"]
 }
+
+test "a slow second click on a sign doesn't guess the bead that it has just opened" {
+  tab = open_for(:mouse, (390, 844), 1, :translating)
+  scroll_to(tab, token("Tree"), 300.0)
+  five = bead(tab, "Tree", 5)
+  click_at(tab, Point { ..five, x: five.x - 8.0 })
+  for (pause, guesses) in [(600ms, 0), (400ms, 1)] {
+    wait(pause)
+    click_at(tab, five)
+    expect saved_guesses(tab).size == guesses
+  }
+}

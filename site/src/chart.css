@@ -19,6 +19,7 @@ text { dominant-baseline: central; text-anchor: middle; }
 }
 
 .thread .possible { fill-opacity: 1; }
+.bead-target { cursor: pointer; }
 
 .line {
   fill: none;
@@ -42,7 +43,7 @@ marker { overflow: visible; fill: var(--pencil); fill: context-stroke; }
 .guessed rect { fill: #fff; stroke: var(--graphite); stroke-dasharray: 5 3; stroke-dashoffset: 2.5; stroke-width: 1.6; }
 .in-play rect { filter: drop-shadow(0 0 2px #f0a500) drop-shadow(0 0 4px #f0a500); }
 
-.tag { pointer-events: none; transition: translate 0.2s; }
+.tag { transition: translate 0.2s; }
 .tag rect { fill: #fffd; stroke: var(--graphite); stroke-width: 0.7; }
 .tag text { fill: var(--graphite); font-size: 14px; font-style: italic; font-weight: 700; }
 .clashing rect { fill: var(--red-ink); stroke: var(--red-ink); }

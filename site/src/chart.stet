@@ -21,9 +21,18 @@ pub view Chart() {
     }
   }
 
-  <svg class="chart" viewBox={@layout.view_box()} role="group" aria-label="The known order">
+  <svg
+    class="chart"
+    viewBox={@layout.view_box()}
+    role="group"
+    aria-label="The known order"
+    on.mousedown={keep_typing(event)}
+  >
     <Paper layout={@layout}/>
     for thread in @all_threads { <Beads thread={thread} layout={@layout}/> }
+    if study.guessable is some(sign) {
+      <BeadTargets thread={@all_threads[sign]} layout={@layout} key={sign}/>
+    }
     for thread in @all_threads { <Token thread={thread} layout={@layout}/> }
     // The lines go on top, since one that passed behind a sign would seem to end there.
     <Lines all_threads={@all_threads} layout={@layout}/>
@@ -33,6 +42,13 @@ pub view Chart() {
       }
     }
   </svg>
+}
+
+// A press on anything but a sign gives the open buttons the focus, so that a typed value is heard.
+fn keep_typing(event: PointerEvent) {
+  if study.guessable is none { return }
+  event.prevent_default()
+  Window.focus("tray")
 }
 
 fn layout_for_window() -> Layout {
@@ -71,6 +87,25 @@ view Beads(thread: Thread, layout: Layout) {
   </g>
 }
 
+// Unseen room for a fingertip round each bead of the open sign, but for one that the sign hides. A
+// keyboard and a screen reader have the pencil's buttons instead.
+view BeadTargets(thread: Thread, layout: Layout) {
+  <g fill="transparent">
+    // A phone moves a tap to the nearest thing that listens. This keeps one on a ruled-out value or
+    // on the next thread from being moved to a bead.
+    <path role="presentation" d={layout.surroundings_path(thread)} on.click={}/>
+    for value in session.possible[thread.sign] key value {
+      if F64(value) == thread.middle() { continue }
+      <path
+        class="bead-target"
+        role="presentation"
+        d={layout.target_path(thread, value)}
+        on.click={session.guess(thread.sign, value)}
+      />
+    }
+  </g>
+}
+
 view Token(thread: Thread, layout: Layout) {
   live sign = thread.sign
   live at = layout.point(thread.across, thread.middle())
@@ -97,6 +132,7 @@ view Token(thread: Thread, layout: Layout) {
     aria-label="{nickname(@sign)} is worth {values_in_full(session.possible[@sign])}{@aside}"
     on.pointerenter={study.point_at(@sign, in_chart: true)}
     on.pointerleave={study.point_at(none)}
+    on.mousedown={event.stop_propagation()}
     on.click={study.toggle_pin(@sign)}
     on.keydown.enter={study.toggle_pin(@sign)}
     on.keydown.space.prevent={study.toggle_pin(@sign)}

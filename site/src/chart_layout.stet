@@ -172,9 +172,24 @@ fn Layout.at(self, across: F64, value: F64) -> Text {
   "{point.x} {point.y}"
 }
 
+fn Layout.box_path(self, from: F64, to: F64, low: F64, high: F64) -> Text {
+  "M{@at(from, low)} L{@at(from, high)} L{@at(to, high)} L{@at(to, low)} Z"
+}
+
 pub fn Layout.lane_path(self, script: Script) -> Text {
-  (from, to, top) = (lane_start(script), lane_start(script) + lane_width, F64(script_size) + 0.5)
-  "M{@at(from, 0.5)} L{@at(from, top)} L{@at(to, top)} L{@at(to, 0.5)} Z"
+  @box_path(lane_start(script), lane_start(script) + lane_width, 0.5, F64(script_size) + 0.5)
+}
+
+// A bead's target reaches halfway to the threads on either side, and stops short of the next one.
+pub fn Layout.target_path(self, thread: Thread, value: Value) -> Text {
+  (side, along) = (thread_gap / 2.0, 0.4)
+  @box_path(thread.across - side, thread.across + side, F64(value) - along, F64(value) + along)
+}
+
+// The whole length of a thread, and of those on either side.
+pub fn Layout.surroundings_path(self, thread: Thread) -> Text {
+  side = thread_gap * 1.5
+  @box_path(thread.across - side, thread.across + side, 0.5, F64(script_size) + 0.5)
 }
 
 pub fn Layout.rule_path(self, value: Value) -> Text {

@@ -2,7 +2,8 @@
 import test_tabs { BrowserTab, css, wait }
 import ./sample_match { guess_each, saved_guesses, token }
 import ./screen {
-  Pointer, click_at, is_within, middle, middle_of, move_mouse_to, open_for, press_at, scroll_to, tap_at,
+  Pointer, click_at, is_within, middle, middle_of, move_mouse_to, open_for, press_at, scroll_to,
+  tap_at,
 }
 
 with test_tabs

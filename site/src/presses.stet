@@ -8,7 +8,7 @@ const reach = 10.0
 const rim_spots = 16
 
 // A dialog counts, since a press on its backdrop closes it.
-const controls = `button, [role="button"], dialog`
+const controls = `button, [role="button"], .bead-target, dialog`
 
 // Where and when a pointer came down. A click's own place won't do, since a phone moves that to the
 // nearest control.
