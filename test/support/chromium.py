@@ -60,7 +60,7 @@ class Tab:
         self.visit("", ".chart")
 
     def screenshot(self):
-        return self.call("Page.captureScreenshot")["data"]
+        return self.call("Page.captureScreenshot", optimizeForSpeed=True)["data"]
 
 
 @contextlib.contextmanager
@@ -74,6 +74,9 @@ def open_tab():
         # Chromium takes its commands on descriptor 3, and answers on 4.
         piped = ["sh", "-c", 'exec "$@" 3<&0 4>&1 >/dev/null 2>&1', "sh", chromium]
         flags = ["--headless", "--no-sandbox", "--remote-debugging-pipe", f"--user-data-dir={profile}"]
+
+        # Redrawing only part of a tile smooths its curves differently, so pictures wouldn't compare.
+        flags.append("--disable-partial-raster")
         process = subprocess.Popen(piped + flags, stdin=subprocess.PIPE, stdout=subprocess.PIPE)
         try:
             yield Tab(process, f"http://127.0.0.1:{server.server_port}/")
