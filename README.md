@@ -6,6 +6,7 @@ It's a web page of HTML and SVG, written in Stet. Stet's pages are experimental,
 
     stet run --watch    # serves it at http://127.0.0.1:8080 (needs Node 22.15 or later)
     stet test           # runs the tests, some of them in Chromium
+    stet test --scripts # also runs the one in test/ (needs Python 3.10 or later)
     stet prove          # proves the claims
 
 ## A question for the owner
@@ -39,6 +40,10 @@ The match is kept in the browser from the moment it's dealt, so a reload doesn't
 ### A second tap
 
 For one second after a tap or click, another within 10 pixels of it does nothing if a different control has come under that spot. A dialog's backdrop is a control too. A press elsewhere, one on the same control or on a neighbor that was there already, and any key all count at once. A press that's dropped doesn't start the second again, and using a control elsewhere ends it early.
+
+### High contrast
+
+When the browser forces its colors, in a dark theme or a light one, the chart and the cards keep their own paper, clay and ink. The rest of the page follows the theme.
 
 ### Your hand
 
@@ -127,6 +132,7 @@ A save gives a new match if its key isn't one-to-one, a clue or a verdict is fal
 - That a repeated tap or click makes no move of its own. The controls of a deal, the guesses, the dialogs and the ending are each pressed twice at random, in four windows. (presses.tests)
 - That no press goes through an entry to a sign behind it, and that an entry keeps clear of the sign that a mouse is on, at 390 × 844. (entry.tests)
 - That a bead does what its button does, and that other signs' beads and ruled-out values guess nothing. (beads.tests)
+- That the marks on the chart and the cards stand out about as well in forced colors as in the ordinary ones. A script measures their pixels in Chromium's dark and light themes, at 1366 × 768. (test/forced_colors.py)
 - The keyboard, touch, double clicks and small screens.
 
 Besides being in the save, the key and the deals come from one 32-bit seed, which a program could search for from your first hand and clues.

@@ -95,6 +95,12 @@ p { margin: 0; }
 .earned { display: grid; text-align: center; animation: appear 0.5s; }
 .earned b { color: var(--gold); font-size: 2.8rem; line-height: 1.1; }
 
+@media (forced-colors: active) {
+  .played { forced-color-adjust: none; }
+  .beads .won { background: CanvasText; }
+  .beads .extra { background: Highlight; }
+}
+
 @keyframes turn-over { from { transform: perspective(30rem) rotateY(90deg) scale(1.15); } }
 @keyframes appear { from { opacity: 0; scale: 0.6; } }
 @keyframes fade-in { from { opacity: 0; } }

@@ -85,4 +85,7 @@ marker { overflow: visible; fill: var(--pigment); fill: context-stroke; }
   vertical-align: middle;
 }
 
+/* Forced colors would take the clay from behind a sign, and the fill from a gauge. */
+.tablet, .sign-chip .glyph { forced-color-adjust: none; }
+
 @keyframes write { from { opacity: 0; scale: 1.6; } }

@@ -56,3 +56,8 @@ marker { overflow: visible; fill: var(--pencil); fill: context-stroke; }
 .mark { fill: var(--ink); font-size: 13px; font-weight: 700; pointer-events: none; }
 
 @keyframes draw { from { opacity: 0; } }
+
+/* A browser that forces its colors leaves the ink as it is, so the chart keeps its paper too. */
+@media (forced-colors: active) {
+  .chart { forced-color-adjust: none; background: var(--paper); box-shadow: 0 0 0 3px var(--paper); }
+}

@@ -11,6 +11,7 @@ button {
   display: block;
   width: auto;
   padding: 0;
+  border: 0;
   background: none;
   cursor: default;
   animation: deal 0.4s;
@@ -27,6 +28,11 @@ button :global(.tablet) { transition: translate 0.15s; }
 
 .ready { cursor: pointer; }
 .spent { opacity: 0.6; }
+
+/* Fading into a forced white would wash a card out. */
+@media (forced-colors: active) {
+  .spent { opacity: 1; filter: brightness(0.7); }
+}
 
 .forecast, .needless {
   display: block;

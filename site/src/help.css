@@ -21,6 +21,10 @@
 .odds i { min-height: 1px; border-radius: 3px 3px 0 0; background: #f1e4c855; }
 .odds :is(span, figcaption) { margin: 0; color: var(--dim-sand); font-size: 0.78rem; text-align: center; }
 
+@media (forced-colors: active) {
+  .odds i { background: CanvasText; }
+}
+
 .how-to-play { width: min(50rem, 100vw - 1.5rem); max-width: none; background: var(--paper); color: var(--ink); }
 .how-to-play h2 { outline: none; }
 .how-to-play :is(p, ol) { line-height: 1.35; }

@@ -50,3 +50,8 @@ h2 { margin: 0; font-size: 1.35rem; font-style: italic; font-weight: 600; }
   .has-entry > :global(:not(.open)) { translate: 0 calc(-1 * var(--lift)); }
   .slip { margin: 0; padding: 0.4rem; border: 1px solid var(--pencil); background: var(--paper); }
 }
+
+/* The legend's drawings keep their paper, as the chart does. */
+@media (forced-colors: active) {
+  .legend svg { forced-color-adjust: none; background: var(--paper); box-shadow: 0 0 0 2px var(--paper); }
+}
