@@ -107,6 +107,18 @@ test "on a phone, the order runs along the top row and then the bottom one" {
   expect tab.texts(css(".you .nickname")) == ["Dart"]
 }
 
+test "four cards in a row each have a whole top so far" {
+  set_time_limit(120s)
+  tab = open_at(4, :translating)
+  play_deal(tab, "Flag", ["Moon", "Jar", "Moth"])
+  tab.click("Next round")
+  expect tab.texts(css(".hand button:has(.holds) .nickname")) == ["Dart", "Flag", "Eye", "Crown"]
+  for (width, height) in [(844, 390), (740, 360), (320, 640), (1100, 700)] {
+    tab.resize(width, height)
+    expect not tab.overflows_horizontally(css(".holds"))
+  }
+}
+
 // One of the numbers that say where a card slides from.
 fn slide_part(tab: BrowserTab, name: Str, part: Str) -> F64 {
   style = tab.attribute(card(name), "style") else panic("that card doesn't slide")
