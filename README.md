@@ -126,6 +126,7 @@ A save gives a new match if its key isn't one-to-one, a clue or a verdict is fal
 - **That a rival's guesses pay.** Over 100 matches that are played at random, they must gain each rival at least 2 points a match. They gain about 5. (game.tests)
 - That saves from before guesses, readings and sorted hands still open. (old_saves.tests)
 - That the card you choose is the one that's translated or played, wherever it lies, and that each card's slide starts where it lay. (hand.tests) A test's browser skips animations, so the motion itself, and that asking for less of it stops it, were only checked by hand.
+- That the words under the cards are each within their own card's width, and clear of the rest, in 44 windows from 320 × 240 up. That's in one font, Liberation Serif. (hand.tests)
 - That no mark on the stele covers a sign, in the sample match at three widths. (results.tests)
 - Shuffling, how well the rivals play, and that drawing the page never panics.
 - Saving and two tabs. The compiler checks that every save goes through one function, and tests check that it replaces only the match that was shown. (session.tests)

@@ -1,5 +1,5 @@
 .hand {
-  --card-width: min(5.6rem, 10.5vh, 100cqw / var(--dealt) - 0.3rem);
+  --card-width: min(5.6rem, max(10.5vh, 2.5rem), 100cqw / var(--dealt) - 0.3rem);
   display: flex;
   flex-wrap: wrap;
   align-items: start;
@@ -34,18 +34,20 @@ button :global(.tablet) { transition: translate 0.15s; }
   .spent { opacity: 1; filter: brightness(0.7); }
 }
 
+/* There's always room for two lines, so that the cards don't move when the words wrap. */
 .forecast, .needless {
   display: block;
   width: var(--card-width);
-  height: 1.1rem;
+  min-height: 2em;
   margin-top: 0.15rem;
   color: var(--dim-sand);
-  font-size: 0.78rem;
+  font-size: min(0.78rem, var(--card-width) * 0.3);
+  line-height: 1;
   text-align: center;
-  white-space: nowrap;
+  white-space: normal;
 }
 
-.needless { height: auto; font-style: italic; line-height: 0.95; white-space: normal; }
+.needless { font-style: italic; }
 .wins, .holds { color: var(--gold); font-weight: 700; }
 .loses { color: #9fd0ee; font-weight: 700; }
 
