@@ -9,15 +9,13 @@ It's a web page of HTML and SVG, written in Stet. Stet's pages are experimental,
     stet test --scripts # also runs the one in test/ (needs Python 3.10 or later)
     stet prove          # proves the claims
 
-## A question for the owner
-
-**Is it right that the hand is sorted by what you know, and not by what the cards are really worth?** It was asked for "by worth". But a card's place would then give away a value that you haven't deciphered: a "?" between a 3 and a 5 could only be a 3, a 4 or a 5. That would break "You can't peek either", below, so that rule was kept. The two orders are the same wherever your notebook knows the order.
-
 ## Limits
 
 - **The notebook doesn't search.** It says nothing false, but it misses about one comparison in 200, and now and then a sign that could be deciphered or a card that's sure to win or lose.
+- **"Unsure" can appear under a card whose result could be worked out.**
 - **A player who reads or edits the save isn't stopped.** The key is in the saved match, and only a server could hide it.
 - **A save that can't be read gets no notice.** The page deals a new match.
+- **In a short, wide window you may have to scroll to an entry,** since it opens below the chart.
 - **The page can't know what a second tap meant.** One that comes a second or more after the first, or over 10 pixels from it, acts on whatever is there. One that's sooner and closer is dropped if its control is new there, even if you meant it. For the first half second, Stet's own guard against double taps allows a finger about 30 pixels.
 
 ## How to play
@@ -48,6 +46,8 @@ When the browser forces its colors, in a dark theme or a light one, the chart an
 ### Your hand
 
 Your hand is always laid out from lowest on the left to highest on the right, as far as your notebook knows. A deciphered card lies at its value, and any other midway between the least and the most that it could be worth, as its sign does in the chart. So "1–8" lies between a 4 and a 5, and may really be higher or lower than either. Cards that come out level go Wedge, Tide, Star, and within a script in the deck's fixed order, which says nothing of their values. A guess never moves a card.
+
+The hand never goes by the cards' true worth, since a card's place would then give away a value that you haven't deciphered: a "?" between a 3 and a 5 could only be a 3, a 4 or a 5. That would break "You can't peek either", below. The two orders are the same wherever your notebook knows the order.
 
 Where a phone shows two rows, the order runs along the top one and then the bottom one. Tab and a screen reader follow it. A card that changes place slides there, unless you've asked your browser for less motion.
 
