@@ -2,7 +2,8 @@
 import test_tabs { BrowserTab, css, wait }
 import ./chart_layout { Point }
 import ./game { Phase }
-import ./sample_match { saved_guesses, sign_named, token }
+import ./sample_match { saved_guesses, token }
+import ./samples { sign_named }
 import ./screen { Pointer, click_at, is_within, middle_of, open_for, press_at, scroll_to, tap_at }
 
 with test_tabs

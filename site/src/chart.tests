@@ -1,5 +1,6 @@
 import test_tabs { BrowserTab, css }
-import ./sample_match { guess, open_at, sign_named }
+import ./sample_match { guess, open_at }
+import ./samples { sign_named }
 
 with test_tabs
 

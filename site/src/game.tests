@@ -1,7 +1,7 @@
 import json
 import ./cipher { all_values, deck }
+import ./matches { game_at, guessing_match, random_match, step }
 import ./notebook { Notebook }
-import ./samples { game_at, guessing_match, random_match, step }
 
 test "a match is 22 rounds, in which each scholar plays different cards from their own hand" {
   seed = u32(each(0..4))

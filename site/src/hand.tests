@@ -1,8 +1,8 @@
 // The order of the hand in the sample match, and how its cards move.
 import test_tabs { BrowserTab, css, open_tab, wait }
 import ./forecast { Forecast }
+import ./matches { game_at }
 import ./sample_match { card, guess_each, hand_of, open_at, score_row, show }
-import ./samples { game_at }
 
 with test_tabs
 

@@ -1,6 +1,7 @@
 import ./bounds { above }
 import ./cipher { deck }
-import ./samples { clue, played, random_match, star, tide, wedge }
+import ./matches { random_match }
+import ./samples { clue, played, star, tide, wedge }
 
 fn known_from(evidence: Evidence) -> List<List<Value>> { possible_by_sign(Notebook(evidence)) }
 

@@ -2,8 +2,8 @@
 import json
 import test_tabs { css, open_blank_tab, open_tab, wait }
 import ./game { Phase }
+import ./matches { game_at }
 import ./sample_match { open_at, show }
-import ./samples { game_at }
 
 with test_tabs
 

@@ -2,7 +2,8 @@ import random
 import ./cipher { deck, script_of }
 import ./evidence { judge }
 import ./game { Game }
-import ./samples { clue, played, shuffled, star, step, tide, wedge }
+import ./matches { step }
+import ./samples { clue, played, shuffled, star, tide, wedge }
 import ./search { Order, find_key }
 import ./seats { BySeat }
 

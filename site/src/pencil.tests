@@ -2,8 +2,8 @@ import json
 import random
 import ./cipher { all_values }
 import ./game { Game }
-import ./sample_match { sign_named }
-import ./samples { game_at, step }
+import ./matches { game_at, step }
+import ./samples { sign_named }
 
 fn guesses_in(game: Game) -> List<(Sign, Value)> {
   deck.filter_map(sign => game.pencil.guess_at(sign).map(value => (sign, value)))
@@ -28,7 +28,7 @@ test "nothing is guessed or rubbed out once the match is over" {
   expect game == ended and guesses_in(game) == [(sign_named("Gate"), 7)]
 }
 
-// The ticket's rules, on a plain list of guesses.
+// The model follows the README's rules for guesses, on a plain list.
 test "all through a match, guesses come and go as in a plain model, and are saved" {
   set_time_limit(120s)
   seed = each(0..6)

@@ -1,7 +1,7 @@
 import json
 import test_tabs { css, open_blank_tab, open_tab, wait }
+import ./matches { game_at }
 import ./sample_match { guess, open_at, pin, saved_guesses, show, token }
-import ./samples { game_at }
 
 with test_tabs
 

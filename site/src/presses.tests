@@ -2,8 +2,8 @@
 import random { Rng }
 import test_tabs { BrowserTab, css, wait }
 import ./chart_layout { Point }
-import ./sample_match { card, guess_each, hand_of, open_at, saved_guesses, show, token }
-import ./samples { game_at, step }
+import ./matches { game_at, step }
+import ./sample_match { card, guess_each, hand_of, saved_guesses, show, token }
 import ./screen { Pointer, click_at, middle_of, open_for, press_at, scroll_to, tap_at }
 
 with test_tabs

@@ -6,9 +6,9 @@ import ./cipher { Script, Sign, Value, all_values, deck }
 import ./evidence { Clue, Evidence, Round }
 import ./forecast { forecast }
 import ./game { Game }
+import ./matches { guessing_match, random_match }
 import ./notebook { Comparison, Notebook }
 import ./sample_match { score_row, show }
-import ./samples { guessing_match, random_match }
 import ./seats { BySeat, Seat }
 import ./signs { nickname }
 import ./wording { final_verdict, listed, values_in_full }

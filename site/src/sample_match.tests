@@ -5,7 +5,7 @@
 //     Tide   Knot   Shell  Fish  Jar    Boat  Moon    Reed   Eye    Wave
 //     Star   Crane  Kite   Moth  Twins  Dart  Throne  Ladle  Crown  Sail
 //
-// The player arrives knowing Bow, Reed and Dart. In the first deal, `samples.step` translates Rake
+// The player arrives knowing Bow, Reed and Dart. In the first deal, `matches.step` translates Rake
 // and wagers 2, Okoro wagers 1 and Vance wagers 2. In the order of the seats, the rounds are:
 //
 //     Rake Bolt Moon,  Tree Eye Crown,  Wave Throne Tent,  Reed Mill Twins
@@ -14,7 +14,8 @@ import test_tabs { BrowserTab, css, open_tab }
 import ./cipher { Sign, Value, deck }
 import ./deals { Deal }
 import ./game { Game, Phase }
-import ./samples { game_at }
+import ./matches { game_at }
+import ./samples { sign_named }
 import ./signs { nickname }
 
 pub fn open_at(deal: Deal, phase: Phase) -> BrowserTab {
@@ -24,10 +25,6 @@ pub fn open_at(deal: Deal, phase: Phase) -> BrowserTab {
 }
 
 pub fn show(tab: BrowserTab, game: Game) { tab.store(:local, "match", json.encode(game)) }
-
-pub fn sign_named(name: Str) -> Sign {
-  deck.first_where(sign => nickname(sign) == name) else panic("no sign has that name")
-}
 
 pub fn card(name: Str) -> Text { css(".hand button", showing: name) }
 

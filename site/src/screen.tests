@@ -3,8 +3,8 @@ import test_tabs { BoundingBox, BrowserTab, css, open_blank_tab, wait }
 import ./chart_layout { Point }
 import ./deals { Deal }
 import ./game { Phase }
+import ./matches { game_at }
 import ./sample_match { show }
-import ./samples { game_at }
 
 pub type Pointer = finger | mouse
 

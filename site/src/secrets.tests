@@ -6,9 +6,9 @@ import ./cipher { Cipher, Sign, deck }
 import ./deals { Deal, rounds_before }
 import ./evidence { Clue, Round }
 import ./game { Game, Phase }
+import ./matches { guessing_match }
 import ./pencil { Pencil }
 import ./sample_match { show }
-import ./samples { guessing_match }
 import ./sealing { Reading }
 import ./search { find_key }
 import ./seats { BySeat, Seat, rivals }

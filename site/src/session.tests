@@ -2,8 +2,8 @@
 import json
 import test_tabs { BrowserTab, css, open_blank_tab, open_tab, wait }
 import ./game { Phase }
+import ./matches { game_at, random_match, step }
 import ./sample_match { show }
-import ./samples { game_at, random_match, step }
 
 with test_tabs
 
