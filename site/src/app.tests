@@ -1,5 +1,5 @@
 import test_tabs { css, open_tab, role }
-import ./sample_match { open_at }
+import ./opening { open_at }
 
 with test_tabs
 

@@ -2,9 +2,10 @@
 import test_tabs { BrowserTab, css, wait }
 import ./chart_layout { Point }
 import ./game { Phase }
-import ./sample_match { saved_guesses, token }
+import ./opening { Pointer, open_at }
 import ./samples { sign_named }
-import ./screen { Pointer, click_at, is_within, middle_of, open_for, press_at, scroll_to, tap_at }
+import ./screen { click_at, is_within, middle_of, press_at, scroll_to, tap_at }
+import ./steps { saved_guesses, token }
 
 with test_tabs
 
@@ -14,7 +15,7 @@ fn bead(tab: BrowserTab, name: Str, value: Int) -> Point {
 }
 
 test "a click on a bead of the open sign guesses it, and typing still works" {
-  tab = open_for(:mouse, (1366, 768), 1, :translating)
+  tab = open_at(1, :translating, :mouse, (1366, 768))
   tab.click(token("Tree"))
   click_at(tab, bead(tab, "Tree", 7))
   expect saved_guesses(tab) == ["Tree 7"]
@@ -29,7 +30,7 @@ test "a click on a bead of the open sign guesses it, and typing still works" {
 
 test "a fingertip can be 8 pixels off a bead" {
   set_time_limit(120s)
-  tab = open_for(:finger, each((320, 640), (390, 844)), 1, :translating)
+  tab = open_at(1, :translating, :finger, each((320, 640), (390, 844)))
   scroll_to(tab, token("Tree"), 300.0)
   tab.tap(token("Tree"))
   for (right, down) in [(8.0, 0.0), (-8.0, 0.0), (0.0, 8.0), (0.0, -8.0)] {
@@ -44,7 +45,7 @@ test "a fingertip can be 8 pixels off a bead" {
 test "a value that's ruled out guesses nothing, and nor does any bead once the reading is sealed" {
   (deal, phase, name, value) =
     each((1, Phase.translating, "Tree", 9), (4, Phase.revealed, "Gate", 7))
-  tab = open_for(:mouse, (1366, 768), deal, phase)
+  tab = open_at(deal, phase, :mouse, (1366, 768))
   tab.click(token(name))
   before = tab.stored(:local, "match")
   click_at(tab, bead(tab, name, value))
@@ -54,7 +55,7 @@ test "a value that's ruled out guesses nothing, and nor does any bead once the r
 test "each place on the open sign's thread does what its button does, and none beside it guesses" {
   set_time_limit(240s)
   (pointer, size) = each((Pointer.finger, (320, 640)), (Pointer.mouse, (1366, 768)))
-  tab = open_for(pointer, size, 3, :playing)
+  tab = open_at(3, :playing, pointer, size)
   tab.set_frame_rate(10)
 
   // Gate hangs between two beads, and Flag on one. The others are the threads on either side.
@@ -80,7 +81,7 @@ test "each place on the open sign's thread does what its button does, and none b
 
 test "a tap on a guess's tag doesn't guess the bead beside it" {
   // Flag hangs on its bead at 6, so that tag lies toward the 7.
-  tab = open_for(:finger, (390, 844), 3, :playing)
+  tab = open_at(3, :playing, :finger, (390, 844))
   scroll_to(tab, token("Flag"), 300.0)
   tab.tap(token("Flag"))
   tab.tap("Guess 6 for Flag")
@@ -90,7 +91,7 @@ test "a tap on a guess's tag doesn't guess the bead beside it" {
 }
 
 test "a slow second click on a sign doesn't guess the bead that it has just opened" {
-  tab = open_for(:mouse, (390, 844), 1, :translating)
+  tab = open_at(1, :translating, :mouse, (390, 844))
   scroll_to(tab, token("Tree"), 300.0)
   five = bead(tab, "Tree", 5)
   click_at(tab, Point { ..five, x: five.x - 8.0 })

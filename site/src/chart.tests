@@ -1,6 +1,7 @@
 import test_tabs { BrowserTab, css }
-import ./sample_match { guess, open_at }
+import ./opening { open_at }
 import ./samples { sign_named }
+import ./steps { guess }
 
 with test_tabs
 

@@ -1,5 +1,6 @@
 import test_tabs { css }
-import ./sample_match { guess, guess_each, open_at, saved_guesses }
+import ./opening { open_at }
+import ./steps { guess, guess_each, saved_guesses }
 
 with test_tabs
 

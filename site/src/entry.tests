@@ -1,16 +1,16 @@
 // In a narrow window, an entry lies over the foot of the chart.
 import test_tabs { BrowserTab, css, wait }
-import ./sample_match { guess_each, saved_guesses, token }
+import ./opening { Pointer, open_at }
 import ./screen {
-  Pointer, click_at, is_within, middle, middle_of, move_mouse_to, open_for, press_at, scroll_to,
-  tap_at,
+  click_at, is_within, middle, middle_of, move_mouse_to, press_at, scroll_to, tap_at,
 }
+import ./steps { guess_each, saved_guesses, token }
 
 with test_tabs
 
 test "a tap on an entry doesn't choose the sign behind it" {
   set_time_limit(120s)
-  tab = open_for(:finger, (390, 844), 1, :translating)
+  tab = open_at(1, :translating, :finger, (390, 844))
   scroll_to(tab, token("Tree"), 422.0)
   tab.tap(token("Tree"))
   for hidden in ["Kite", "Jar", "Reed", "Crown"] {
@@ -26,7 +26,7 @@ test "a tap on an entry doesn't choose the sign behind it" {
 
 // Leaves a line of news under any entry, and no sign chosen.
 fn open_with_news(pointer: Pointer) -> BrowserTab {
-  tab = open_for(pointer, (390, 844), 2, :judged)
+  tab = open_at(2, :judged, pointer, (390, 844))
   tab.set_frame_rate(10)
   guess_each(tab, [("Gate", 4), ("Tree", 4)])
   tab.click("Done")

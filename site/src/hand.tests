@@ -2,7 +2,8 @@
 import test_tabs { BrowserTab, css, open_tab, wait }
 import ./forecast { Forecast }
 import ./matches { game_at }
-import ./sample_match { card, guess_each, hand_of, open_at, score_row, show }
+import ./opening { open_at, show }
+import ./steps { card, guess_each, hand_of, score_row }
 
 with test_tabs
 

@@ -1,5 +1,6 @@
 import test_tabs { BrowserTab, css, open_tab, wait }
-import ./sample_match { guess, guess_each, open_at, pin, saved_guesses, score_row, token }
+import ./opening { open_at }
+import ./steps { guess, guess_each, pin, saved_guesses, score_row, token }
 
 with test_tabs
 

@@ -1,9 +1,9 @@
 // Whole matches, and the clumsy things that people do in them.
 import json
-import test_tabs { css, open_blank_tab, open_tab, wait }
+import test_tabs { css, open_tab, wait }
 import ./game { Phase }
 import ./matches { game_at }
-import ./sample_match { open_at, show }
+import ./opening { open_at, open_page, save_unheard, show }
 
 with test_tabs
 
@@ -51,21 +51,21 @@ test "a double click doesn't skip the deal's scores" {
 
 test "a tab that has fallen behind can't play into a round that's over" {
   tab = open_at(1, :playing)
-  tab.store(:local, "match", json.encode(game_at(1, 1, :judged)), is_heard: false)
+  save_unheard(tab, game_at(1, 1, :judged))
   tab.click("Play Dart, worth 5")
   expect tab.texts(css(".hand .nickname")) == ["Tree", "Wave", "Jar", "Dart", "Reed"]
 }
 
 test "a tab that has fallen behind can't wager on a hand that it hasn't shown" {
   tab = open_at(1, :wagering)
-  tab.store(:local, "match", json.encode(game_at(1, 3, :wagering)), is_heard: false)
+  save_unheard(tab, game_at(1, 3, :wagering))
   tab.click("Wager 4")
   expect tab.texts(css(".progress, .you .stake")) == ["Deal 3 of 4", "No wager yet"]
 }
 
 test "a tab that still shows an old ending can't erase the next match" {
   tab = open_at(4, :revealed)
-  tab.store(:local, "match", json.encode(game_at(2, 3, :wagering)), is_heard: false)
+  save_unheard(tab, game_at(2, 3, :wagering))
   tab.click("Dig up another deck")
   expect tab.texts(css(".progress")) == ["Deal 3 of 4"]
 }
@@ -103,9 +103,7 @@ test "a damaged save gives a new match" {
 
 test "a save in which Okoro has no card to lead gives a new match" {
   saved = json.encode(game_at(1, 1, :playing))
-  tab = open_blank_tab()
-  tab.store(:local, "match", saved.replace(`"okoro":[5,6,9,10,14,24]`, `"okoro":[]`))
-  tab.visit("/")
+  tab = open_page(saved.replace(`"okoro":[5,6,9,10,14,24]`, `"okoro":[]`))
   expect tab.is_visible("Choose one of your cards to translate.")
 }
 

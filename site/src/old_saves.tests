@@ -1,6 +1,7 @@
 // The sample match, as the page saved it before there were guesses, readings or sorted hands.
-import test_tabs { BrowserTab, css, open_blank_tab }
-import ./sample_match { hand_of, score_row }
+import test_tabs { css }
+import ./opening { open_page }
+import ./steps { hand_of, score_row }
 
 with test_tabs
 
@@ -8,15 +9,8 @@ const at_last_scores: Str = embed "golden/before_readings_scored.json"
 const at_inscription: Str = embed "golden/before_readings_revealed.json"
 const in_last_deal: Str = embed "golden/before_sorted_hands.json"
 
-fn open_saved(saved: Str) -> BrowserTab {
-  tab = open_blank_tab()
-  tab.store(:local, "match", saved)
-  tab.visit("/")
-  tab
-}
-
 test "a match that was saved at the last deal's scores goes on to the reading" {
-  tab = open_saved(at_last_scores)
+  tab = open_page(at_last_scores)
   expect tab.is_visible("Deal 4 is over.")
   expect tab.texts(css(".score")) == ["42 points", "34 points", "41 points"]
   tab.click("On to the reading")
@@ -27,7 +21,7 @@ test "a match that was saved at the last deal's scores goes on to the reading" {
 }
 
 test "a match that was finished keeps its totals and its winner, and has no Reading row" {
-  tab = open_saved(at_inscription)
+  tab = open_page(at_inscription)
   expect tab.texts(css(".results tbody tr > :first-child"))
     == ["Deal 1", "Deal 2", "Deal 3", "Deal 4", "Total"]
   expect tab.texts(css(".total")) == ["34", "42", "41"]
@@ -36,5 +30,5 @@ test "a match that was finished keeps its totals and its winner, and has no Read
 }
 
 test "a match that was saved before hands were sorted opens with its hand in order" {
-  expect hand_of(open_saved(in_last_deal)) == ["Tent", "Dart", "Flag", "Eye", "Crown"]
+  expect hand_of(open_page(in_last_deal)) == ["Tent", "Dart", "Flag", "Eye", "Crown"]
 }

@@ -1,7 +1,8 @@
 import json
-import test_tabs { css, open_blank_tab, open_tab, wait }
+import test_tabs { css, open_tab, wait }
 import ./matches { game_at }
-import ./sample_match { guess, open_at, pin, saved_guesses, show, token }
+import ./opening { open_at, open_page, save_unheard }
+import ./steps { guess, pin, saved_guesses, token }
 
 with test_tabs
 
@@ -98,11 +99,7 @@ test "Tab goes from a pinned sign to its values, and Escape goes back" {
 test "on a phone, a guess is made by touch, with its buttons and its news on screen" {
   set_time_limit(120s)
   (width, height) = each((340, 700), (844, 390))
-  tab = open_blank_tab()
-  tab.add_touch_screen()
-  tab.resize(width, height)
-  tab.visit("/")
-  show(tab, game_at(1, 1, :translating))
+  tab = open_at(1, :translating, :finger, (width, height))
   for name in ["Rake", "Tree"] {
     wait(2s)
     tab.tap(token(name))
@@ -125,9 +122,7 @@ test "on a phone, a guess is made by touch, with its buttons and its news on scr
 }
 
 test "a key that guesses nothing isn't a move, so it keeps the deck and an unreadable save" {
-  tab = open_blank_tab()
-  tab.store(:local, "match", `{"deal":2}`)
-  tab.visit("/")
+  tab = open_page(`{"deal":2}`)
   hand = tab.texts(css(".hand button"))
   tab.press_in(css(".token.known.wedge"), each("5", "delete"))
   expect tab.stored(:local, "match") == `{"deal":2}`
@@ -146,17 +141,17 @@ test "two tabs take turns to guess, and share the guesses" {
 test "a tab that has fallen behind can't guess or rub out, and catches up" {
   tab = open_at(1, :translating)
   guess(tab, "Tree", 5)
-  newer = json.encode(game_at(2, 3, :wagering))
-  tab.store(:local, "match", newer, is_heard: false)
+  newer = game_at(2, 3, :wagering)
+  save_unheard(tab, newer)
   tab.click(each("Guess 4 for Tree", "Rub out"))
-  expect tab.stored(:local, "match") == newer and tab.is_visible("Deal 3 of 4")
+  expect tab.stored(:local, "match") == json.encode(newer) and tab.is_visible("Deal 3 of 4")
 }
 
 test "a tab that has missed a guess can't erase it with a move or a new match" {
   tab = open_at(1, :translating)
   var guessed = game_at(1, 1, :translating)
   guessed.guess(0, 4)
-  tab.store(:local, "match", json.encode(guessed), is_heard: false)
+  save_unheard(tab, guessed)
   tab.click(each("Translate Rake, worth 1–8", "New match"))
   expect tab.stored(:local, "match") == json.encode(guessed)
 }

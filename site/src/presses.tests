@@ -3,8 +3,9 @@ import random { Rng }
 import test_tabs { BrowserTab, css, wait }
 import ./chart_layout { Point }
 import ./matches { game_at, step }
-import ./sample_match { card, guess_each, hand_of, saved_guesses, show, token }
-import ./screen { Pointer, click_at, middle_of, open_for, press_at, scroll_to, tap_at }
+import ./opening { Pointer, open_at, show }
+import ./screen { click_at, middle_of, press_at, scroll_to, tap_at }
+import ./steps { card, guess_each, hand_of, saved_guesses, token }
 
 with test_tabs
 
@@ -18,7 +19,7 @@ fn tap_twice(tab: BrowserTab, target: Str, gap: Duration) {
 
 test "a slow second tap on a wager plays no card, and a later one does" {
   set_time_limit(120s)
-  tab = open_for(:finger, each((320, 640), (390, 844)), 1, :translating)
+  tab = open_at(1, :translating, :finger, each((320, 640), (390, 844)))
   guess_each(tab, [("Rake", 8), ("Tree", 3)])
   tab.click(card("Rake"))
   tap_twice(tab, "Wager 1", each(600ms, 900ms))
@@ -35,7 +36,7 @@ test "a slow second tap on a dialog's button doesn't play the card behind it" {
     ((390, 844), "New match", "Keep playing"),
     ((375, 667), "How to play", "Back to the table"),
   )
-  tab = open_for(:finger, size, 2, :playing)
+  tab = open_at(2, :playing, :finger, size)
   tab.tap(opener)
   tab.focus(closer)
   tap_twice(tab, closer, 600ms)
@@ -43,14 +44,14 @@ test "a slow second tap on a dialog's button doesn't play the card behind it" {
 }
 
 test "a slow second tap on Abandon it doesn't spend the new match's translation" {
-  tab = open_for(:finger, (390, 844), 2, :playing)
+  tab = open_at(2, :playing, :finger, (390, 844))
   tab.tap("New match")
   tap_twice(tab, "Abandon it", 600ms)
   expect tab.is_visible("Deal 1 of 4") and tab.is_visible("Choose one of your cards to translate.")
 }
 
 test "a slow second tap on a sign doesn't press the button that has covered it" {
-  tab = open_for(:finger, (390, 844), 1, :translating)
+  tab = open_at(1, :translating, :finger, (390, 844))
   guess_each(tab, [("Gate", 4), ("Tree", 5)])
   tab.click("Done")
   scroll_to(tab, token("Tree"), 815.0)
@@ -59,7 +60,7 @@ test "a slow second tap on a sign doesn't press the button that has covered it" 
 }
 
 test "a slow second click on How to play doesn't close it by its backdrop, until a second is up" {
-  tab = open_for(:mouse, (1366, 768), 1, :playing)
+  tab = open_at(1, :playing, :mouse, (1366, 768))
   spot = middle_of(tab, "How to play")
   for (pause, dialogs) in [(0s, 1), (990ms, 1), (10ms, 0)] {
     wait(pause)
@@ -82,7 +83,7 @@ fn score_the_deal(tab: BrowserTab) -> Point {
 
 test "a click that's over 10 pixels off counts at once, and so does a key" {
   set_time_limit(120s)
-  tab = open_for(:mouse, (1366, 768), 1, :judged)
+  tab = open_at(1, :judged, :mouse, (1366, 768))
   spot = score_the_deal(tab)
   click_at(tab, Point { x: spot.x + 8.0, y: spot.y + 5.0 })
   expect tab.is_visible("Deal 1 is over.")
@@ -98,7 +99,7 @@ test "a click that's over 10 pixels off counts at once, and so does a key" {
 test "a click on nothing doesn't cut the second short, but one on another control does" {
   set_time_limit(120s)
   (between, deal) = each((css("h1"), "Deal 1 of 4"), (token("Tree"), "Deal 2 of 4"))
-  tab = open_for(:mouse, (1366, 768), 1, :judged)
+  tab = open_at(1, :judged, :mouse, (1366, 768))
   spot = score_the_deal(tab)
   tab.click(between)
   click_at(tab, spot)
@@ -106,7 +107,7 @@ test "a click on nothing doesn't cut the second short, but one on another contro
 }
 
 test "a second click counts at once on the same control, or on a neighbor that was there already" {
-  tab = open_for(:mouse, (1366, 768), 1, :translating)
+  tab = open_at(1, :translating, :mouse, (1366, 768))
   for is_open in ["true", "false", "true"] {
     tab.click(token("Tree"))
     expect tab.attribute(token("Tree"), "aria-pressed") == is_open
@@ -154,7 +155,7 @@ test "no control's press, if it's repeated within a second, does any more than i
     (Pointer.mouse, (1366, 768)),
   )
   var rng = random.new(size.0)
-  tab = open_for(pointer, size, 1, :translating)
+  tab = open_at(1, :translating, pointer, size)
   tab.set_frame_rate(10)
   guess_each(tab, [("Rake", 8), ("Tree", 3)])
   for target in [

@@ -8,9 +8,10 @@ import ./forecast { forecast }
 import ./game { Game }
 import ./matches { guessing_match, random_match }
 import ./notebook { Comparison, Notebook }
-import ./sample_match { score_row, show }
+import ./opening { show }
 import ./seats { BySeat, Seat }
 import ./signs { nickname }
+import ./steps { score_row }
 import ./wording { final_verdict, listed, values_in_full }
 
 with test_tabs

@@ -1,5 +1,6 @@
 import test_tabs { BoundingBox, BrowserTab, css, wait }
-import ./sample_match { guess_each, open_at }
+import ./opening { open_at }
+import ./steps { guess_each }
 
 with test_tabs
 

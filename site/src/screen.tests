@@ -1,22 +1,7 @@
-// Steps that go by places on the screen, as a finger does, and not by what's meant to be there.
-import test_tabs { BoundingBox, BrowserTab, css, open_blank_tab, wait }
+// Helpers that go by places on the screen, as a finger does, and not by what's meant to be there.
+import test_tabs { BoundingBox, BrowserTab, css, wait }
 import ./chart_layout { Point }
-import ./deals { Deal }
-import ./game { Phase }
-import ./matches { game_at }
-import ./sample_match { show }
-
-pub type Pointer = finger | mouse
-
-// Opens the sample match, on a touch screen if it's for a finger.
-pub fn open_for(pointer: Pointer, size: (Int, Int), deal: Deal, phase: Phase) -> BrowserTab {
-  tab = open_blank_tab()
-  if pointer == :finger { tab.add_touch_screen() }
-  tab.resize(size.0, size.1)
-  tab.visit("/")
-  show(tab, game_at(1, deal, phase))
-  tab
-}
+import ./opening { Pointer }
 
 pub fn middle(box: BoundingBox) -> Point {
   Point { x: box.x + box.width / 2.0, y: box.y + box.height / 2.0 }

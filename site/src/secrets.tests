@@ -8,7 +8,7 @@ import ./evidence { Clue, Round }
 import ./game { Game, Phase }
 import ./matches { guessing_match }
 import ./pencil { Pencil }
-import ./sample_match { show }
+import ./opening { show }
 import ./sealing { Reading }
 import ./search { find_key }
 import ./seats { BySeat, Seat, rivals }

@@ -1,9 +1,9 @@
 // How the match that's shown and the one that's saved are kept the same.
 import json
-import test_tabs { BrowserTab, css, open_blank_tab, open_tab, wait }
+import test_tabs { BrowserTab, css, open_tab, wait }
 import ./game { Phase }
 import ./matches { game_at, random_match, step }
-import ./sample_match { show }
+import ./opening { open_page, save_unheard, show }
 
 with test_tabs
 
@@ -43,7 +43,7 @@ test "a button changes the saved match just when that's the one shown, and else 
     show(tab, shown)
     for button in buttons(tab) {
       show(tab, shown)
-      tab.store(:local, "match", json.encode(newer), is_heard: false)
+      save_unheard(tab, newer)
       press(tab, button)
       expect tab.stored(:local, "match") == json.encode(newer)
       tab.hover(css("h1"))
@@ -100,9 +100,7 @@ test "each match that's dealt is a new one, and is the same in another tab and a
 
 // It may be a newer version's, which that version could still read.
 test "a save that can't be read is left alone until the player moves" {
-  tab = open_blank_tab()
-  tab.store(:local, "match", `{"deal":2}`)
-  tab.visit("/")
+  tab = open_page(`{"deal":2}`)
   wait(1s)
   expect tab.stored(:local, "match") == `{"deal":2}`
   tab.click(css(".hand button", showing: tab.texts(css(".hand .ready .nickname"))[0]))
@@ -111,10 +109,7 @@ test "a save that can't be read is left alone until the player moves" {
 }
 
 test "a match that's never saved at all keeps its deck from move to move" {
-  tab = open_blank_tab()
-  tab.store(:local, "match", each(none, some(`{"deal":2}`)))
-  tab.set_storage_full(true)
-  tab.visit("/")
+  tab = open_page(each(none, some(`{"deal":2}`)), is_storage_full: true)
   hand = tab.texts(css(".hand .nickname"))
   tab.click(css(".hand button", showing: tab.texts(css(".hand .ready .nickname"))[0]))
   tab.click("Wager 1")

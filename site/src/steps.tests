@@ -1,36 +1,16 @@
-// Most page tests play the match that seed 1 deals, and work out their answers from this key.
-//
-//            1      2      3     4      5     6       7      8      9
-//     Wedge  Mill   Tent   Rake  Cross  Tree  Bolt    Gate   Flag   Bow
-//     Tide   Knot   Shell  Fish  Jar    Boat  Moon    Reed   Eye    Wave
-//     Star   Crane  Kite   Moth  Twins  Dart  Throne  Ladle  Crown  Sail
-//
-// The player arrives knowing Bow, Reed and Dart. In the first deal, `matches.step` translates Rake
-// and wagers 2, Okoro wagers 1 and Vance wagers 2. In the order of the seats, the rounds are:
-//
-//     Rake Bolt Moon,  Tree Eye Crown,  Wave Throne Tent,  Reed Mill Twins
+// Helpers that find, use and read the parts of the page by name. screen.tests goes by place.
 import json
-import test_tabs { BrowserTab, css, open_tab }
-import ./cipher { Sign, Value, deck }
-import ./deals { Deal }
-import ./game { Game, Phase }
-import ./matches { game_at }
+import test_tabs { BrowserTab, css }
+import ./cipher { Value, deck }
+import ./game { Game }
 import ./samples { sign_named }
 import ./signs { nickname }
 
-pub fn open_at(deal: Deal, phase: Phase) -> BrowserTab {
-  tab = open_tab("/")
-  show(tab, game_at(1, deal, phase))
-  tab
-}
-
-pub fn show(tab: BrowserTab, game: Game) { tab.store(:local, "match", json.encode(game)) }
-
 pub fn card(name: Str) -> Text { css(".hand button", showing: name) }
 
-pub fn hand_of(tab: BrowserTab) -> List<Text> { tab.texts(css(".hand .nickname")) }
-
 pub fn token(name: Str) -> Text { css(".token[data-sign='{sign_named(name)}']") }
+
+pub fn hand_of(tab: BrowserTab) -> List<Text> { tab.texts(css(".hand .nickname")) }
 
 // Opens the pencil's buttons for a sign, unless they're open already.
 pub fn pin(tab: BrowserTab, name: Str) {
