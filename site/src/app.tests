@@ -1,18 +1,19 @@
 import test_tabs { css, open_tab, role }
 import ./opening { open_at }
+import ./steps { all_cards, card, card_at, hand_of }
 
 with test_tabs
 
 test "one card is translated, and its value is ruled out for the rest of its script" {
   tab = open_at(1, :translating)
-  expect tab.texts(css(".hand .nickname")) == ["Rake", "Tree", "Wave", "Jar", "Dart", "Reed"]
+  expect hand_of(tab) == ["Rake", "Tree", "Wave", "Jar", "Dart", "Reed"]
   expect tab.texts(css(".hand .worth")) == ["1–8", "1–8", "?", "?", "5", "7"]
 
   tab.click("Translate Rake, worth 1–8")
-  tab.click(css(".hand button", showing: "Wave"))
+  tab.click(card("Wave"))
   expect tab.texts(css(".hand .worth")) == ["3", "1–8", "?", "?", "5", "7"]
-  expect tab.count(css(".hand button:nth-child(2) .gauge .possible")) == 7
-  expect tab.count(css(".hand button:nth-child(2) .gauge .possible:nth-child(3)")) == 0
+  expect tab.count(card_at(2, part: ".gauge .possible")) == 7
+  expect tab.count(card_at(2, part: ".gauge .possible:nth-child(3)")) == 0
 }
 
 test "a card that's already deduced says that it would teach nothing, but can be translated" {
@@ -35,7 +36,7 @@ test "the rivals' wagers are hidden until the player has made one" {
 test "a round names its highest card, and the winner leads the next one blind" {
   tab = open_at(1, :playing)
   expect tab.texts(css(".spot .nickname")) == ["Bolt", "Moon"]
-  tab.click(css(".hand button", showing: "Wave"))
+  tab.click(card("Wave"))
   expect tab.is_visible("Wave is highest. You win the round.")
   expect tab.texts(css(".highest .nickname")) == ["Wave"]
   expect tab.texts(css(".spot .worth")) == ["1–8", "2–9", "1–8"]
@@ -57,8 +58,8 @@ test "a tie is a win for both" {
 
 test "a second card can't be played into the same round" {
   tab = open_at(1, :judged)
-  tab.click(css(".hand button", showing: "Wave"))
-  expect tab.texts(css(".hand .nickname")) == ["Tree", "Wave", "Jar", "Dart", "Reed"]
+  tab.click(card("Wave"))
+  expect hand_of(tab) == ["Tree", "Wave", "Jar", "Dart", "Reed"]
 }
 
 test "each deal's points are added to the scores" {
@@ -69,12 +70,12 @@ test "each deal's points are added to the scores" {
   expect tab.texts(css(".earned span")) == ["Exactly right", "1 too few", "Exactly right"]
   tab.click("Next deal")
   expect tab.texts(css(".score")) == ["17 points", "16 points", "24 points"]
-  expect tab.count(css(".hand button")) == 8
+  expect tab.count(all_cards()) == 8
 }
 
 test "a reload or a second tab finds the match where it was left" {
   tab = open_at(2, :playing)
-  tab.click(css(".hand button", showing: "Crown"))
+  tab.click(card("Crown"))
   before = tab.texts(css(".cloth"))
   tab.reload()
   expect tab.texts(css(".cloth")) == before
@@ -161,7 +162,7 @@ test "a win beyond a wager is marked, and regretted" {
   tab = open_at(1, :judged)
   expect tab.texts(css(".okoro .remark")) == ["Just as my notes predicted."]
   tab.click("Next round")
-  tab.click(css(".hand button", showing: "Tree"))
+  tab.click(card("Tree"))
   expect tab.texts(css(".okoro .stake")) == ["Won 2, wagered 1"]
   expect tab.count(css(".okoro .beads .extra")) == 1
   expect tab.texts(css(".okoro .remark")) == ["Oh dear. I didn't want that one."]

@@ -1,13 +1,13 @@
 import test_tabs { BrowserTab, css }
 import ./opening { open_at }
 import ./samples { sign_named }
-import ./steps { guess }
+import ./steps { guess, token, token_of }
 
 with test_tabs
 
 // Reads where a sign is drawn, as "x y".
 fn position(tab: BrowserTab, name: Str) -> Text {
-  style = tab.attribute(css(".token[data-sign='{sign_named(name)}']"), "style") else ""
+  style = tab.attribute(token(name), "style") else ""
   style.replace("translate:", "").replace("px", "").replace(";", "").trim()
 }
 
@@ -88,7 +88,7 @@ test "a sign's entry lists what's known to be above, beside and below it" {
   expect tab.texts(css(".entry p")) == ["Bolt is worth 4–6 or 8."]
   expect tab.texts(css(".entry dd")) == ["Bow", "Moon", "Rake"]
   for (name, mark) in [("Bow", "▲"), ("Moon", "="), ("Rake", "▼")] {
-    expect tab.texts(css(".token[data-sign='{sign_named(name)}'] .mark")) == [mark]
+    expect tab.texts(token_of(sign_named(name), part: ".mark")) == [mark]
   }
 
   expect tab.count(css(".token.faded")) == 23

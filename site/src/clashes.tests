@@ -1,6 +1,6 @@
 import test_tabs { css }
 import ./opening { open_at }
-import ./steps { guess, guess_each, saved_guesses }
+import ./steps { card_at, guess, guess_each, saved_guesses }
 
 with test_tabs
 
@@ -9,7 +9,7 @@ test "a round confirms one guess and makes two clash, until one of them is chang
   guess_each(tab, [("Mill", 1), ("Gate", 5), ("Cross", 6)])
 
   expect tab.count(css(".clashing, .clashes")) == 0
-  expect tab.texts(css(".hand button:nth-child(6) :is(.nickname, .forecast)")) == ["Dart", "unsure"]
+  expect tab.texts(card_at(6, part: ":is(.nickname, .forecast)")) == ["Dart", "unsure"]
 
   tab.click("Play Tent, worth 2")
   tab.hover(css("h1"))

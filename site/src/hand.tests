@@ -3,7 +3,7 @@ import test_tabs { BrowserTab, css, open_tab, wait }
 import ./forecast { Forecast }
 import ./matches { game_at }
 import ./opening { open_at, show }
-import ./steps { card, guess_each, hand_of, score_row }
+import ./steps { all_cards, card, card_at, guess_each, hand_of, score_row }
 
 with test_tabs
 
@@ -32,7 +32,7 @@ test "the hand goes from lowest to highest, and the middle card is the one that'
   expect tab.texts(css(".hand .worth")) == ["3", "5", "7"]
 
   tab.click("Next round")
-  middle = css(".hand button:nth-child(2)")
+  middle = card_at(2)
   if each(false, true) { tab.press_in(middle, "enter") } else { tab.click(middle) }
   expect tab.texts(css(".you .highest .nickname")) == ["Dart"] and hand_of(tab) == ["Rake", "Reed"]
   wait(1s)
@@ -72,9 +72,8 @@ test "a card's place doesn't give its value away, or follow a guess" {
 
 test "the card that's translated is the one that was chosen, and it moves to its value" {
   tab = open_at(1, :translating)
-  tab.click(css(".hand button:nth-child(3)"))
-  expect tab.texts(css(".hand button"))
-    == ["Rake 1–8", "Tree 1–8", "Jar 1–8", "Dart 5", "Reed 7", "Wave 9"]
+  tab.click(card_at(3))
+  expect tab.texts(all_cards()) == ["Rake 1–8", "Tree 1–8", "Jar 1–8", "Dart 5", "Reed 7", "Wave 9"]
 }
 
 // The cards as someone would read them off the screen, a row at a time.
@@ -106,7 +105,7 @@ test "on a phone, the order runs along the top row and then the bottom one" {
   expect rows_on_screen(tab) == [with_three_eights]
 
   tab.tap("Next round")
-  tab.tap(css(".hand button:nth-child(2)"))
+  tab.tap(card_at(2))
   expect tab.texts(css(".you .nickname")) == ["Dart"]
 }
 

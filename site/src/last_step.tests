@@ -1,6 +1,6 @@
 import test_tabs { BrowserTab, css, open_tab, wait }
 import ./opening { open_at }
-import ./steps { guess, guess_each, pin, saved_guesses, score_row, token }
+import ./steps { card_at, guess, guess_each, pin, saved_guesses, score_row, token }
 
 with test_tabs
 
@@ -75,7 +75,7 @@ test "a double click on the button before doesn't seal, and nor would a slow one
 test "a second Enter doesn't seal, but Tab and Enter do" {
   tab = open_at(4, :judged)
   while not tab.is_visible("On to the reading") {
-    if tab.count(css("main .primary")) == 0 { tab.click(css(".hand button:first-child")) }
+    if tab.count(css("main .primary")) == 0 { tab.click(card_at(1)) }
     tab.press("enter")
   }
 

@@ -4,6 +4,7 @@ import test_tabs { css, open_tab, wait }
 import ./game { Phase }
 import ./matches { game_at }
 import ./opening { open_at, open_page, save_unheard, show }
+import ./steps { all_cards, card_at, hand_of, translate_first_ready }
 
 with test_tabs
 
@@ -11,14 +12,14 @@ test "a fresh match can be played to its end" {
   set_time_limit(120s)
   tab = open_tab("/")
   for rounds in 4..=7 {
-    tab.click(css(".hand button", showing: tab.texts(css(".hand .ready .nickname"))[0]))
+    translate_first_ready(tab)
     tab.click("Wager {rounds}")
     for round in 1..=rounds {
       tab.click(css(".hand button:last-child"))
       tab.click(if round == rounds { "Score the deal" } else { "Next round" })
     }
 
-    expect tab.count(css(".hand button")) == 2
+    expect tab.count(all_cards()) == 2
     wait(1s)
     tab.click(if rounds == 7 { "On to the reading" } else { "Next deal" })
   }
@@ -42,7 +43,7 @@ test "a double click doesn't skip the deal's scores" {
   tab = open_at(1, :judged)
   for _ in 0..3 {
     tab.click("Next round")
-    tab.double_click(css(".hand button:first-child"))
+    tab.double_click(card_at(1))
   }
 
   tab.double_click("Score the deal")
@@ -53,7 +54,7 @@ test "a tab that has fallen behind can't play into a round that's over" {
   tab = open_at(1, :playing)
   save_unheard(tab, game_at(1, 1, :judged))
   tab.click("Play Dart, worth 5")
-  expect tab.texts(css(".hand .nickname")) == ["Tree", "Wave", "Jar", "Dart", "Reed"]
+  expect hand_of(tab) == ["Tree", "Wave", "Jar", "Dart", "Reed"]
 }
 
 test "a tab that has fallen behind can't wager on a hand that it hasn't shown" {
@@ -80,18 +81,18 @@ test "a yes doesn't abandon a match that another tab began after the question" {
 
 test "a reload before the first move keeps the hand" {
   tab = open_tab("/")
-  hand = tab.texts(css(".hand button"))
+  hand = tab.texts(all_cards())
   tab.reload()
-  expect tab.texts(css(".hand button")) == hand
+  expect tab.texts(all_cards()) == hand
 }
 
 test "a save that's erased doesn't bring back a deck that the player has seen" {
   tab = open_tab("/")
-  hand = tab.texts(css(".hand button"))
-  tab.click(css(".hand button", showing: tab.texts(css(".hand .ready .nickname"))[0]))
+  hand = tab.texts(all_cards())
+  translate_first_ready(tab)
   tab.store(:local, "match", none)
   expect tab.is_visible("Choose one of your cards to translate.")
-  expect tab.texts(css(".hand button")) != hand
+  expect tab.texts(all_cards()) != hand
 }
 
 test "a damaged save gives a new match" {

@@ -2,7 +2,7 @@ import json
 import test_tabs { css, open_tab, wait }
 import ./matches { game_at }
 import ./opening { open_at, open_page, save_unheard }
-import ./steps { guess, pin, saved_guesses, token }
+import ./steps { all_cards, card, guess, pin, saved_guesses, token }
 
 with test_tabs
 
@@ -58,13 +58,13 @@ test "a translation and a round each rub out the guess that they rule out, and s
   tab = open_at(1, :translating)
   guess(tab, "Tree", 3)
   guess(tab, "Bolt", 2)
-  tab.click(css(".hand button", showing: "Rake"))
+  tab.click(card("Rake"))
   expect tab.is_visible("Your guess of 3 for Tree is ruled out, and rubbed out.")
   expect saved_guesses(tab) == ["Bolt 2"]
 
   tab.click("Wager 2")
   expect tab.count(css(".settled")) == 0
-  tab.click(css(".hand button", showing: "Rake"))
+  tab.click(card("Rake"))
   expect tab.is_visible("Your guess of 2 for Bolt is ruled out, and rubbed out.")
   expect saved_guesses(tab) == []
 }
@@ -72,7 +72,7 @@ test "a translation and a round each rub out the guess that they rule out, and s
 test "a translation that bears a guess out says that you were right" {
   tab = open_at(1, :translating)
   guess(tab, "Rake", 3)
-  tab.click(css(".hand button", showing: "Rake"))
+  tab.click(card("Rake"))
   expect tab.texts(css(".settled")) == ["You were right: Rake is 3."] and saved_guesses(tab) == []
 }
 
@@ -123,10 +123,10 @@ test "on a phone, a guess is made by touch, with its buttons and its news on scr
 
 test "a key that guesses nothing isn't a move, so it keeps the deck and an unreadable save" {
   tab = open_page(`{"deal":2}`)
-  hand = tab.texts(css(".hand button"))
+  hand = tab.texts(all_cards())
   tab.press_in(css(".token.known.wedge"), each("5", "delete"))
   expect tab.stored(:local, "match") == `{"deal":2}`
-  expect tab.texts(css(".hand button")) == hand
+  expect tab.texts(all_cards()) == hand
 }
 
 test "two tabs take turns to guess, and share the guesses" {

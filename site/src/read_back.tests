@@ -11,7 +11,7 @@ import ./notebook { Comparison, Notebook }
 import ./opening { show }
 import ./seats { BySeat, Seat }
 import ./signs { nickname }
-import ./steps { score_row }
+import ./steps { hand_of, score_row, token_of }
 import ./wording { final_verdict, listed, values_in_full }
 
 with test_tabs
@@ -61,8 +61,7 @@ test "each card has the notebook's label, gauge and forecast" {
     (possible, hand) = (possible_in(game), hand_in_order(game))
     shown = left_to_right.filter_map(seat => game.face_up(seat))
     expect tab.texts(css(".spot .nickname")) == names(shown)
-    expect tab.texts(css(".hand .nickname"))
-      == if game.phase is :reading | :revealed { [] } else { names(hand) }
+    expect hand_of(tab) == if game.phase is :reading | :revealed { [] } else { names(hand) }
     if game.phase is :reading | :revealed { continue }
 
     places = left_to_right
@@ -154,7 +153,7 @@ test "each sign hangs on its own thread, midway along its beads" {
     for sign in deck {
       path = attribute(tab, css(".thread[data-sign='{sign}'] path"), "d")
       [x, foot, _, top] = numbers_in(path) else panic("a thread has two ends")
-      style = attribute(tab, css(".token[data-sign='{sign}']"), "style")
+      style = attribute(tab, token_of(sign), "style")
       expect numbers_in(style) == [x, (foot + top) / 2.0]
     }
   }
@@ -171,7 +170,7 @@ test "a sign's entry and the marks in the chart are the notebook's comparisons" 
   for move, game in random_match(u32(each(40..44))) {
     show(tab, game)
     (subject, notebook) = (deck[move % deck.size], Notebook(game.your_evidence()))
-    tab.press_in(css(".token[data-sign='{subject}']"), "enter")
+    tab.press_in(token_of(subject), "enter")
 
     values = notebook.possible_values(subject)
     is_clue = game.your_evidence().clues.any(clue => clue.sign == subject)
@@ -196,9 +195,7 @@ test "a sign's entry and the marks in the chart are the notebook's comparisons" 
       headings.push("{mark}{title}")
       lists.push(if signs.is_empty() { "none known" } else { names(signs).join(", ") })
       expect tab.count(css(".token .mark", text: mark)) == signs.size
-      for sign in signs {
-        expect tab.texts(css(".token[data-sign='{sign}'] .mark")) == [mark]
-      }
+      for sign in signs { expect tab.texts(token_of(sign, part: ".mark")) == [mark] }
     }
 
     expect (tab.texts(css(".entry dt")), tab.texts(css(".entry dd"))) == (headings, lists)
@@ -379,7 +376,7 @@ test "each guess and each clash shows on the chart, in its entry and on its face
     )
 
     subject = deck[move % deck.size]
-    tab.press_in(css(".token[data-sign='{subject}']"), "enter")
+    tab.press_in(token_of(subject), "enter")
     expect tab.texts(css(".entry .guess")) == guesses
       .filter(((sign, _)) => sign == subject)
       .map(((_, value)) => "You've penciled in {value}, which is only a guess.")
@@ -401,7 +398,7 @@ test "each guess and each clash shows on the chart, in its entry and on its face
 // What the notebook, the words under the cards and the rivals say, with one sign looked up.
 fn knowledge_on(tab: BrowserTab, game: Game, subject: Sign) -> (List<Text>, Int, Int) {
   show(tab, game)
-  tab.press_in(css(".token[data-sign='{subject}']"), "enter")
+  tab.press_in(token_of(subject), "enter")
   parts = ".worth, .forecast, .needless, .entry p, .entry dd, .mark, .deciphered, .remark"
   words = tab.texts(css("{parts}, .nickname, .stake, .prompt p:not(.settled)"))
   tab.press("escape")

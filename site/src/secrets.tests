@@ -7,11 +7,12 @@ import ./deals { Deal, rounds_before }
 import ./evidence { Clue, Round }
 import ./game { Game, Phase }
 import ./matches { guessing_match }
-import ./pencil { Pencil }
 import ./opening { show }
+import ./pencil { Pencil }
 import ./sealing { Reading }
 import ./search { find_key }
 import ./seats { BySeat, Seat, rivals }
+import ./steps { token_of }
 
 with test_tabs
 
@@ -69,10 +70,9 @@ fn twin_of(game: Game, edit rng: Rng) -> Game {
 
 // All that can be read or heard, with one sign looked up, and then with the rounds listed.
 fn words_on(tab: BrowserTab, subject: Sign) -> List<Text> {
-  token = css(".token[data-sign='{subject}']")
-  tab.press_in(token, "enter")
+  tab.press_in(token_of(subject), "enter")
   with_entry = tab.screen()
-  tab.press_in(token, "enter")
+  tab.press_in(token_of(subject), "enter")
   tab.click("Rounds")
   with_rounds = tab.screen()
   tab.click("Order")

@@ -4,6 +4,7 @@ import test_tabs { BrowserTab, css, open_tab, wait }
 import ./game { Phase }
 import ./matches { game_at, random_match, step }
 import ./opening { open_page, save_unheard, show }
+import ./steps { card_at, hand_of, translate_first_ready }
 
 with test_tabs
 
@@ -103,18 +104,18 @@ test "a save that can't be read is left alone until the player moves" {
   tab = open_page(`{"deal":2}`)
   wait(1s)
   expect tab.stored(:local, "match") == `{"deal":2}`
-  tab.click(css(".hand button", showing: tab.texts(css(".hand .ready .nickname"))[0]))
+  translate_first_ready(tab)
   tab.reload()
   expect tab.is_visible("Wager 0")
 }
 
 test "a match that's never saved at all keeps its deck from move to move" {
   tab = open_page(each(none, some(`{"deal":2}`)), is_storage_full: true)
-  hand = tab.texts(css(".hand .nickname"))
-  tab.click(css(".hand button", showing: tab.texts(css(".hand .ready .nickname"))[0]))
+  hand = hand_of(tab)
+  translate_first_ready(tab)
   tab.click("Wager 1")
-  first = tab.texts(css(".hand .nickname"))[0]
-  tab.click(css(".hand button:first-child"))
+  first = hand_of(tab)[0]
+  tab.click(card_at(1))
   expect tab.texts(css(".you .nickname")) == [first]
   expect tab.texts(css(".you .nickname, .hand .nickname")).sorted() == hand.sorted()
   expect tab.is_visible("Your changes couldn't be saved on this device.")

@@ -1,16 +1,29 @@
 // Helpers that find, use and read the parts of the page by name. screen.tests goes by place.
 import json
 import test_tabs { BrowserTab, css }
-import ./cipher { Value, deck }
+import ./cipher { Sign, Value, deck }
 import ./game { Game }
 import ./samples { sign_named }
 import ./signs { nickname }
 
+pub fn all_cards() -> Text { css(".hand button") }
+
 pub fn card(name: Str) -> Text { css(".hand button", showing: name) }
 
-pub fn token(name: Str) -> Text { css(".token[data-sign='{sign_named(name)}']") }
+// The card at this place in the hand, counting from 1, or a part of that card.
+pub fn card_at(place: Int, part: Str = "") -> Text { css(".hand button:nth-child({place}) {part}") }
+
+pub fn token(name: Str) -> Text { token_of(sign_named(name)) }
+
+// A sign as it's drawn in the chart, or a part of that drawing.
+pub fn token_of(sign: Sign, part: Str = "") -> Text { css(".token[data-sign='{sign}'] {part}") }
 
 pub fn hand_of(tab: BrowserTab) -> List<Text> { tab.texts(css(".hand .nickname")) }
+
+// For a match that was dealt at random, where a test can't name a card.
+pub fn translate_first_ready(tab: BrowserTab) {
+  tab.click(card(tab.texts(css(".hand .ready .nickname"))[0]))
+}
 
 // Opens the pencil's buttons for a sign, unless they're open already.
 pub fn pin(tab: BrowserTab, name: Str) {
