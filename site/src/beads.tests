@@ -5,7 +5,7 @@ import ./game { Phase }
 import ./opening { Pointer, open_at }
 import ./samples { sign_named }
 import ./screen { click_at, is_within, middle_of, press_at, scroll_to, tap_at }
-import ./steps { saved_guesses, token }
+import ./steps { saved_guesses, token, wait_out_second_tap }
 
 with test_tabs
 
@@ -34,7 +34,7 @@ test "a fingertip can be 8 pixels off a bead" {
   scroll_to(tab, token("Tree"), 300.0)
   tab.tap(token("Tree"))
   for (right, down) in [(8.0, 0.0), (-8.0, 0.0), (0.0, 8.0), (0.0, -8.0)] {
-    wait(1s)
+    wait_out_second_tap()
     at = bead(tab, "Tree", 7)
     tap_at(tab, Point { x: at.x + right, y: at.y + down })
     expect saved_guesses(tab) == ["Tree 7"]
@@ -70,7 +70,7 @@ test "each place on the open sign's thread does what its button does, and none b
         if signs.any(sign => is_within(spot, sign)) { continue }
         tab.press("8")
         expect saved_guesses(tab) == ["{name} 8"]
-        wait(1s)
+        wait_out_second_tap()
         press_at(tab, pointer, spot)
         guess = if thread == name and offered.has("{value}") { value } else { 8 }
         expect saved_guesses(tab) == ["{name} {guess}"]
@@ -85,7 +85,7 @@ test "a tap on a guess's tag doesn't guess the bead beside it" {
   scroll_to(tab, token("Flag"), 300.0)
   tab.tap(token("Flag"))
   tab.tap("Guess 6 for Flag")
-  wait(1s)
+  wait_out_second_tap()
   tap_at(tab, middle_of(tab, css(".tag")))
   expect saved_guesses(tab) == ["Flag 6"]
 }

@@ -4,7 +4,7 @@ import ./opening { Pointer, open_at }
 import ./screen {
   click_at, is_within, middle, middle_of, move_mouse_to, press_at, scroll_to, tap_at,
 }
-import ./steps { guess_each, saved_guesses, token }
+import ./steps { guess_each, saved_guesses, token, wait_for_motion, wait_out_second_tap }
 
 with test_tabs
 
@@ -14,7 +14,8 @@ test "a tap on an entry doesn't choose the sign behind it" {
   scroll_to(tab, token("Tree"), 422.0)
   tab.tap(token("Tree"))
   for hidden in ["Kite", "Jar", "Reed", "Crown"] {
-    wait(2s)
+    wait_for_motion()
+    wait_out_second_tap()
     expect tab.bounding_box(token(hidden)).overlaps(tab.bounding_box(css(".slip")))
     tap_at(tab, middle_of(tab, token(hidden)))
     expect tab.texts(css(".entry p")) == ["Tree is worth 1–8."]
@@ -49,7 +50,7 @@ test "no press on an entry or its news changes anything, whatever lies behind" {
       .filter(spot => covers.any(cover => is_within(spot, cover)))
     expect hidden.size >= 4
     for spot in hidden {
-      wait(1s)
+      wait_out_second_tap()
       press_at(tab, pointer, spot)
       expect (tab.screen(), tab.stored(:local, "match")) == before
       expect tab.is_focused(token(name))
@@ -66,6 +67,8 @@ test "wherever a mouse points at a sign, its entry is on screen and clear of it"
       scroll_to(tab, token(name), height)
       spot = middle_of(tab, token(name))
       move_mouse_to(tab, spot)
+
+      // An entry that flickered would have gone again by now.
       wait(1s)
       (sign, slip) = (tab.bounding_box(token(name)), tab.bounding_box(css(".slip")))
       expect tab.texts(css(".entry .sign-chip")) == [name]

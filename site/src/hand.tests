@@ -1,9 +1,11 @@
 // The order of the hand in the sample match, and how its cards move.
-import test_tabs { BrowserTab, css, open_tab, wait }
+import test_tabs { BrowserTab, css, open_tab }
 import ./forecast { Forecast }
 import ./matches { game_at }
 import ./opening { open_at, show }
-import ./steps { all_cards, card, card_at, guess_each, hand_of, score_row }
+import ./steps {
+  all_cards, card, card_at, guess_each, hand_of, score_row, wait_for_motion, wait_out_second_tap,
+}
 
 with test_tabs
 
@@ -35,7 +37,7 @@ test "the hand goes from lowest to highest, and the middle card is the one that'
   middle = card_at(2)
   if each(false, true) { tab.press_in(middle, "enter") } else { tab.click(middle) }
   expect tab.texts(css(".you .highest .nickname")) == ["Dart"] and hand_of(tab) == ["Rake", "Reed"]
-  wait(1s)
+  wait_out_second_tap()
   tab.click("Score the deal")
   expect tab.texts(css(".earned b")) == ["+11", "+12", "+12"]
 }
@@ -78,7 +80,7 @@ test "the card that's translated is the one that was chosen, and it moves to its
 
 // The cards as someone would read them off the screen, a row at a time.
 fn rows_on_screen(tab: BrowserTab) -> List<List<Text>> {
-  wait(1s)
+  wait_for_motion()
   places = hand_of(tab).map(name => {
     box = tab.bounding_box(card(name))
     (whole(box.y), whole(box.x), name)
@@ -164,7 +166,7 @@ fn slide_part(tab: BrowserTab, name: Str, part: Str) -> F64 {
 
 // Where each card is, from the middle of the hand's top edge.
 fn places_in_hand(tab: BrowserTab) -> Map<Text, (F64, F64)> {
-  wait(1s)
+  wait_for_motion()
   hand = tab.bounding_box(css(".hand"))
   Map.of(hand_of(tab), name => {
     box = tab.bounding_box(card(name))
@@ -217,7 +219,7 @@ test "a card that's left over and dealt again doesn't slide from its place in th
   play_deal(tab, "Rake", ["Rake", "Wave", "Reed", "Jar"])
   tab.click("Score the deal")
   expect hand_of(tab).has("Tree") and tab.count(css(".sliding")) == 2
-  wait(1s)
+  wait_out_second_tap()
   tab.click("Next deal")
   expect hand_of(tab).has("Tree") and tab.count(css(".sliding")) == 0
 }
@@ -234,7 +236,7 @@ test "the whole sample match, with its cards wherever they lie, ends as it alway
   for (translated, cards) in deals {
     play_deal(tab, translated, cards)
     tab.click("Score the deal")
-    wait(1s)
+    wait_out_second_tap()
     tab.click(if cards.size == 7 { "On to the reading" } else { "Next deal" })
   }
 

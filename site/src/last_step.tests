@@ -1,6 +1,6 @@
-import test_tabs { BrowserTab, css, open_tab, wait }
+import test_tabs { BrowserTab, css, open_tab }
 import ./opening { open_at }
-import ./steps { card_at, guess, guess_each, pin, saved_guesses, score_row, token }
+import ./steps { card_at, guess, guess_each, pin, saved_guesses, score_row, token, wait_for_motion }
 
 with test_tabs
 
@@ -64,7 +64,7 @@ test "a double click on the button before doesn't seal, and nor would a slow one
   set_time_limit(120s)
   tab = open_at(4, :scored)
   tab.resize(each(340, 800, 1366), 768)
-  wait(1s)
+  wait_for_motion()
   before = tab.bounding_box("On to the reading")
   top = tab.bounding_box(css(".cloth")).y
   tab.double_click("On to the reading")

@@ -1,10 +1,12 @@
 // Whole matches, and the clumsy things that people do in them.
 import json
-import test_tabs { css, open_tab, wait }
+import test_tabs { css, open_tab }
 import ./game { Phase }
 import ./matches { game_at }
 import ./opening { open_at, open_page, save_unheard, show }
-import ./steps { all_cards, card_at, hand_of, translate_first_ready }
+import ./steps {
+  all_cards, card_at, hand_of, translate_first_ready, wait_for_motion, wait_out_second_tap,
+}
 
 with test_tabs
 
@@ -20,7 +22,7 @@ test "a fresh match can be played to its end" {
     }
 
     expect tab.count(all_cards()) == 2
-    wait(1s)
+    wait_out_second_tap()
     tab.click(if rounds == 7 { "On to the reading" } else { "Next deal" })
   }
 
@@ -120,7 +122,7 @@ test "nothing sticks out of a small phone" {
   set_time_limit(120s)
   tab = open_at(4, each(Phase.wagering, Phase.judged, Phase.reading, Phase.revealed))
   tab.resize(340, 700)
-  wait(1s)
+  wait_for_motion()
   expect not tab.overflows_horizontally(css("html"))
   tab.click("Rounds")
   expect not tab.overflows_horizontally(css("html"))

@@ -1,8 +1,10 @@
 import json
-import test_tabs { css, open_tab, wait }
+import test_tabs { css, open_tab }
 import ./matches { game_at }
 import ./opening { open_at, open_page, save_unheard }
-import ./steps { all_cards, card, guess, pin, saved_guesses, token }
+import ./steps {
+  all_cards, card, guess, pin, saved_guesses, token, wait_for_motion, wait_out_second_tap,
+}
 
 with test_tabs
 
@@ -101,9 +103,10 @@ test "on a phone, a guess is made by touch, with its buttons and its news on scr
   (width, height) = each((340, 700), (844, 390))
   tab = open_at(1, :translating, :finger, (width, height))
   for name in ["Rake", "Tree"] {
-    wait(2s)
+    wait_for_motion()
+    wait_out_second_tap()
     tab.tap(token(name))
-    wait(1s)
+    wait_for_motion()
     for part in [".tray", ".tray .values button:last-child"] {
       box = tab.bounding_box(css(part))
       expect 0.0 <= box.y and box.y + box.height <= F64(height) + 0.5 and box.width >= 24.0
@@ -116,7 +119,7 @@ test "on a phone, a guess is made by touch, with its buttons and its news on scr
   expect news.height > 0.0 and 0.0 <= news.y and news.y + news.height <= F64(height) + 0.5
   expect saved_guesses(tab) == ["Tree 5"] and not tab.overflows_horizontally(css("html"))
   tab.tap("Rub out")
-  wait(1s)
+  wait_out_second_tap()
   tab.tap("Done")
   expect saved_guesses(tab) == [] and tab.count(css(".tray")) == 0
 }

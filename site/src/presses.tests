@@ -1,16 +1,23 @@
 // A second tap or click in one place, when the first has changed what lies there.
+// The waits here are the gaps between presses, which are what's being tested.
 import random { Rng }
 import test_tabs { BrowserTab, css, wait }
 import ./chart_layout { Point }
 import ./matches { game_at, step }
 import ./opening { Pointer, open_at, show }
 import ./screen { click_at, middle_of, press_at, scroll_to, tap_at }
-import ./steps { card, guess_each, hand_of, saved_guesses, token }
+import ./steps {
+  card, guess_each, hand_of, saved_guesses, token, wait_for_motion, wait_out_second_tap,
+}
 
 with test_tabs
 
+// Long enough for the second-tap rule to run out, with some to spare.
+const over_a_second = 1100ms
+
 fn tap_twice(tab: BrowserTab, target: Str, gap: Duration) {
-  wait(2s)
+  wait_for_motion()
+  wait_out_second_tap()
   spot = middle_of(tab, target)
   tap_at(tab, spot)
   wait(gap)
@@ -124,7 +131,7 @@ test "a second click counts at once on the same control, or on a neighbor that w
 // match and the dialogs must be as the first press left them.
 fn fumble(tab: BrowserTab, pointer: Pointer, target: Str, edit rng: Rng) {
   tab.hover(target)
-  wait(1100ms)
+  wait(over_a_second)
   (box, middle) = (tab.bounding_box(target), middle_of(tab, target))
   first = Point {
     x: middle.x + (rng.float() - 0.5) * box.width / 3.0,
@@ -139,7 +146,7 @@ fn fumble(tab: BrowserTab, pointer: Pointer, target: Str, edit rng: Rng) {
   second = Point { x: first.x + rng.float() * 14.0 - 7.0, y: first.y + rng.float() * 14.0 - 7.0 }
   press_at(tab, pointer, second)
   expect outcome(tab) == meant
-  wait(1100ms)
+  wait(over_a_second)
 }
 
 fn outcome(tab: BrowserTab) -> (Text?, Int) {

@@ -1,6 +1,6 @@
-import test_tabs { BoundingBox, BrowserTab, css, wait }
+import test_tabs { BoundingBox, BrowserTab, css }
 import ./opening { open_at }
-import ./steps { guess_each }
+import ./steps { guess_each, wait_for_motion }
 
 with test_tabs
 
@@ -60,7 +60,7 @@ test "no mark on the stele hides any part of a sign, its name or a line's number
   tab = open_at(4, :revealed)
   tab.resize(each(340, 375, 1280), 800)
   tab.click("Vance's")
-  wait(5s)
+  wait_for_motion(5s)
   expect tab.count(css(".wrong")) == 5 and tab.count(css(".wrong path")) == 0
 
   // A sign's box leaves out its dots and wedges, which reach up to 4.5 of the tile's 48 units.

@@ -1,7 +1,8 @@
 // Helpers that go by places on the screen, as a finger does, and not by what's meant to be there.
-import test_tabs { BoundingBox, BrowserTab, css, wait }
+import test_tabs { BoundingBox, BrowserTab, css }
 import ./chart_layout { Point }
 import ./opening { Pointer }
+import ./steps { wait_for_motion }
 
 pub fn middle(box: BoundingBox) -> Point {
   Point { x: box.x + box.width / 2.0, y: box.y + box.height / 2.0 }
@@ -17,7 +18,7 @@ pub fn is_within(spot: Point, box: BoundingBox) -> Bool {
 pub fn scroll_to(tab: BrowserTab, target: Str, y: F64) {
   tab.hover(css("h1"))
   tab.scroll_by(css("h1"), 0.0, middle_of(tab, target).y - y)
-  wait(2s)
+  wait_for_motion(2s)
   expect (middle_of(tab, target).y - y).abs() < 1.0
 }
 

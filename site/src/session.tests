@@ -4,7 +4,7 @@ import test_tabs { BrowserTab, css, open_tab, wait }
 import ./game { Phase }
 import ./matches { game_at, random_match, step }
 import ./opening { open_page, save_unheard, show }
-import ./steps { card_at, hand_of, translate_first_ready }
+import ./steps { card_at, hand_of, translate_first_ready, wait_out_second_tap }
 
 with test_tabs
 
@@ -20,7 +20,7 @@ fn buttons(tab: BrowserTab) -> List<Text> {
 
 // Presses a button, and says yes if that brings a question.
 fn press(tab: BrowserTab, button: Str) {
-  wait(1s)
+  wait_out_second_tap()
   tab.click(button)
   if tab.is_visible("Abandon it") { tab.click("Abandon it") }
 }
@@ -70,7 +70,7 @@ test "from the first move until the inscription, a match is only left after a ye
   states = random_match(100)
   for move, game in states {
     show(tab, game)
-    wait(1s)
+    wait_out_second_tap()
     tab.click("New match")
     is_under_way = 0 < move < states.size - 1
     expect tab.is_visible("Abandon this match?") == is_under_way
@@ -102,6 +102,8 @@ test "each match that's dealt is a new one, and is the same in another tab and a
 // It may be a newer version's, which that version could still read.
 test "a save that can't be read is left alone until the player moves" {
   tab = open_page(`{"deal":2}`)
+
+  // This gives the page time to write over it, if it would.
   wait(1s)
   expect tab.stored(:local, "match") == `{"deal":2}`
   translate_first_ready(tab)

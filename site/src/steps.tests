@@ -1,6 +1,6 @@
 // Helpers that find, use and read the parts of the page by name. screen.tests goes by place.
 import json
-import test_tabs { BrowserTab, css }
+import test_tabs { BrowserTab, css, wait }
 import ./cipher { Sign, Value, deck }
 import ./game { Game }
 import ./samples { sign_named }
@@ -52,3 +52,9 @@ pub fn score_row(tab: BrowserTab, title: Str) -> Text {
   at = cells.find(Text(title)) else panic("the results have no such row")
   cells[at + 1..at + 4].join(" | ")
 }
+
+// Lets the second-tap rule run out, so that the next press counts whatever has come under it.
+pub fn wait_out_second_tap() { wait(1s) }
+
+// Lets any slide, fade or scroll come to rest, so that what's measured next is where it will stay.
+pub fn wait_for_motion(time: Duration = 1s) { wait(time) }
