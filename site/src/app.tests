@@ -1,6 +1,8 @@
-import test_tabs { css, open_tab, role }
+// The table and the page around it, through each phase of a deal.
+import test_tabs { css, role }
+import ./game { Phase }
 import ./opening { open_at }
-import ./steps { all_cards, card, card_at, hand_of }
+import ./steps { all_cards, card, card_at, hand_of, wait_for_motion }
 
 with test_tabs
 
@@ -73,15 +75,6 @@ test "each deal's points are added to the scores" {
   expect tab.count(all_cards()) == 8
 }
 
-test "a reload or a second tab finds the match where it was left" {
-  tab = open_at(2, :playing)
-  tab.click(card("Crown"))
-  before = tab.texts(css(".cloth"))
-  tab.reload()
-  expect tab.texts(css(".cloth")) == before
-  expect open_tab("/").texts(css(".cloth")) == before
-}
-
 test "each card says what the notebook can promise of it" {
   // Bolt and Moon are face up. Bolt could be 8, so even the 7 is unsure.
   tab = open_at(1, :playing)
@@ -142,22 +135,6 @@ test "the rules open and close without disturbing the match" {
   expect not tab.is_visible("Your rivals never peek.") and tab.is_visible("Next round")
 }
 
-test "a match that's under way is abandoned only after a yes" {
-  tab = open_at(2, :wagering)
-  tab.click("New match")
-  tab.click("Keep playing")
-  expect tab.is_visible("Deal 2 of 4")
-  tab.click("New match")
-  tab.click("Abandon it")
-  expect tab.is_visible("Deal 1 of 4") and tab.is_visible("3 of 27 signs deciphered")
-}
-
-test "a translation and a wager aren't thrown away without a question" {
-  tab = open_at(1, :playing)
-  tab.click("New match")
-  expect tab.is_visible("Abandon this match?")
-}
-
 test "a win beyond a wager is marked, and regretted" {
   tab = open_at(1, :judged)
   expect tab.texts(css(".okoro .remark")) == ["Just as my notes predicted."]
@@ -173,4 +150,25 @@ test "when Vance leads, only his card is shown" {
   expect tab.is_visible("Okoro's card stays face down until you do.")
   expect tab.count(css(".okoro .face-down")) == 1
   expect tab.texts(css(".spot .nickname")) == ["Cross"]
+}
+
+test "a deal can be played with Tab and Enter alone" {
+  tab = open_at(1, :translating)
+  tab.focus("Translate Rake, worth 1–8")
+  for key in ["enter", "tab", "tab", "enter", "tab", "enter", "enter", "tab", "enter"] {
+    tab.press(key)
+  }
+
+  expect tab.texts(css(".you .stake")) == ["Won 0, wagered 1"]
+  expect tab.texts(css(".you .nickname")) == ["Tree"]
+}
+
+test "nothing sticks out of a small phone" {
+  set_time_limit(120s)
+  tab = open_at(4, each(Phase.wagering, Phase.judged, Phase.reading, Phase.revealed))
+  tab.resize(340, 700)
+  wait_for_motion()
+  expect not tab.overflows_horizontally(css("html"))
+  tab.click("Rounds")
+  expect not tab.overflows_horizontally(css("html"))
 }

@@ -1,3 +1,4 @@
+// What the chart and an entry show at known points of the sample match.
 import test_tabs { BrowserTab, css }
 import ./opening { open_at }
 import ./samples { sign_named }

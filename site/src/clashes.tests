@@ -1,3 +1,4 @@
+// How the page marks two guesses that go against a known comparison.
 import test_tabs { css }
 import ./opening { open_at }
 import ./steps { card_at, guess, guess_each, saved_guesses }

@@ -81,3 +81,13 @@ test "wherever a mouse points at a sign, its entry is on screen and clear of it"
     }
   }
 }
+
+test "in a narrow window, an entry shows on screen without flickering under the pointer" {
+  tab = open_at(3, :judged)
+  tab.resize(375, 740)
+  tab.click("Tent is worth 2")
+  tab.click("Wave is worth 9")
+  box = tab.bounding_box(css(".entry"))
+  expect tab.has_text(css(".entry"), "Wave is worth 9, by deduction.")
+  expect 0.0 <= box.y and box.y + box.height <= 740.0
+}

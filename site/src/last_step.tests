@@ -1,3 +1,4 @@
+// The step at which the player seals a reading.
 import test_tabs { BrowserTab, css, open_tab }
 import ./opening { open_at }
 import ./steps { card_at, guess, guess_each, pin, saved_guesses, score_row, token, wait_for_motion }

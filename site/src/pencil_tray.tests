@@ -1,10 +1,7 @@
-import json
-import test_tabs { css, open_tab }
-import ./matches { game_at }
-import ./opening { open_at, open_page, save_unheard }
-import ./steps {
-  all_cards, card, guess, pin, saved_guesses, token, wait_for_motion, wait_out_second_tap,
-}
+// Making, changing and rubbing out a guess, by mouse, keyboard and touch.
+import test_tabs { css }
+import ./opening { open_at }
+import ./steps { card, guess, pin, saved_guesses, token, wait_for_motion, wait_out_second_tap }
 
 with test_tabs
 
@@ -122,39 +119,4 @@ test "on a phone, a guess is made by touch, with its buttons and its news on scr
   wait_out_second_tap()
   tab.tap("Done")
   expect saved_guesses(tab) == [] and tab.count(css(".tray")) == 0
-}
-
-test "a key that guesses nothing isn't a move, so it keeps the deck and an unreadable save" {
-  tab = open_page(`{"deal":2}`)
-  hand = tab.texts(all_cards())
-  tab.press_in(css(".token.known.wedge"), each("5", "delete"))
-  expect tab.stored(:local, "match") == `{"deal":2}`
-  expect tab.texts(all_cards()) == hand
-}
-
-test "two tabs take turns to guess, and share the guesses" {
-  tab = open_at(1, :translating)
-  other = open_tab("/")
-  pin(other, "Tree")
-  guess(tab, "Rake", 5)
-  other.click("Guess 5 for Tree")
-  expect tab.count(css(".tray [aria-pressed='true']")) == 0 and saved_guesses(tab) == ["Tree 5"]
-}
-
-test "a tab that has fallen behind can't guess or rub out, and catches up" {
-  tab = open_at(1, :translating)
-  guess(tab, "Tree", 5)
-  newer = game_at(2, 3, :wagering)
-  save_unheard(tab, newer)
-  tab.click(each("Guess 4 for Tree", "Rub out"))
-  expect tab.stored(:local, "match") == json.encode(newer) and tab.is_visible("Deal 3 of 4")
-}
-
-test "a tab that has missed a guess can't erase it with a move or a new match" {
-  tab = open_at(1, :translating)
-  var guessed = game_at(1, 1, :translating)
-  guessed.guess(0, 4)
-  save_unheard(tab, guessed)
-  tab.click(each("Translate Rake, worth 1–8", "New match"))
-  expect tab.stored(:local, "match") == json.encode(guessed)
 }

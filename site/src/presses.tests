@@ -7,7 +7,7 @@ import ./matches { game_at, step }
 import ./opening { Pointer, open_at, show }
 import ./screen { click_at, middle_of, press_at, scroll_to, tap_at }
 import ./steps {
-  card, guess_each, hand_of, saved_guesses, token, wait_for_motion, wait_out_second_tap,
+  card, card_at, guess_each, hand_of, saved_guesses, token, wait_for_motion, wait_out_second_tap,
 }
 
 with test_tabs
@@ -178,4 +178,15 @@ test "no control's press, if it's repeated within a second, does any more than i
   for target in ["On to the reading", "Seal my reading", "Dig up another deck"] {
     fumble(tab, pointer, target, edit rng)
   }
+}
+
+test "a double click doesn't skip the deal's scores" {
+  tab = open_at(1, :judged)
+  for _ in 0..3 {
+    tab.click("Next round")
+    tab.double_click(card_at(1))
+  }
+
+  tab.double_click("Score the deal")
+  expect tab.is_visible("Deal 1 is over.")
 }

@@ -1,3 +1,4 @@
+// The ending: the stele and the score sheet.
 import test_tabs { BoundingBox, BrowserTab, css }
 import ./opening { open_at }
 import ./steps { guess_each, wait_for_motion }

@@ -1,10 +1,13 @@
-// How the match that's shown and the one that's saved are kept the same.
+// How the match that's shown and the one that's saved are kept the same, through new matches,
+// reloads, damaged saves and tabs that have fallen behind.
 import json
 import test_tabs { BrowserTab, css, open_tab, wait }
 import ./game { Phase }
 import ./matches { game_at, random_match, step }
-import ./opening { open_page, save_unheard, show }
-import ./steps { card_at, hand_of, translate_first_ready, wait_out_second_tap }
+import ./opening { open_at, open_page, save_unheard, show }
+import ./steps {
+  all_cards, card, card_at, hand_of, pin, saved_guesses, translate_first_ready, wait_out_second_tap,
+}
 
 with test_tabs
 
@@ -121,4 +124,130 @@ test "a match that's never saved at all keeps its deck from move to move" {
   expect tab.texts(css(".you .nickname")) == [first]
   expect tab.texts(css(".you .nickname, .hand .nickname")).sorted() == hand.sorted()
   expect tab.is_visible("Your changes couldn't be saved on this device.")
+}
+
+test "a reload before the first move keeps the hand" {
+  tab = open_tab("/")
+  hand = tab.texts(all_cards())
+  tab.reload()
+  expect tab.texts(all_cards()) == hand
+}
+
+test "a save that's erased doesn't bring back a deck that the player has seen" {
+  tab = open_tab("/")
+  hand = tab.texts(all_cards())
+  translate_first_ready(tab)
+  tab.store(:local, "match", none)
+  expect tab.is_visible("Choose one of your cards to translate.")
+  expect tab.texts(all_cards()) != hand
+}
+
+test "a damaged save gives a new match" {
+  tab = open_at(2, :playing)
+  tab.store(:local, "match", `{"deal":2}`)
+  tab.reload()
+  expect tab.is_visible("Deal 1 of 4")
+}
+
+test "a save in which Okoro has no card to lead gives a new match" {
+  honest = json.encode(game_at(1, 1, :playing))
+  tab = open_page(honest.replace(`"okoro":[5,6,9,10,14,24]`, `"okoro":[]`))
+  expect tab.is_visible("Choose one of your cards to translate.")
+}
+
+test "the match goes on when the browser won't save it" {
+  tab = open_at(1, :wagering)
+  tab.set_storage_full(true)
+  tab.click("Wager 1")
+  tab.click("Play Dart, worth 5")
+  expect tab.texts(css(".you .nickname")) == ["Dart"]
+}
+
+test "a key that guesses nothing isn't a move, so it keeps the deck and an unreadable save" {
+  tab = open_page(`{"deal":2}`)
+  hand = tab.texts(all_cards())
+  tab.press_in(css(".token.known.wedge"), each("5", "delete"))
+  expect tab.stored(:local, "match") == `{"deal":2}`
+  expect tab.texts(all_cards()) == hand
+}
+
+test "a reload or a second tab finds the match where it was left" {
+  tab = open_at(2, :playing)
+  tab.click(card("Crown"))
+  before = tab.texts(css(".cloth"))
+  tab.reload()
+  expect tab.texts(css(".cloth")) == before
+  expect open_tab("/").texts(css(".cloth")) == before
+}
+
+test "a match that's under way is abandoned only after a yes" {
+  tab = open_at(2, :wagering)
+  tab.click("New match")
+  tab.click("Keep playing")
+  expect tab.is_visible("Deal 2 of 4")
+  tab.click("New match")
+  tab.click("Abandon it")
+  expect tab.is_visible("Deal 1 of 4") and tab.is_visible("3 of 27 signs deciphered")
+}
+
+test "a translation and a wager aren't thrown away without a question" {
+  tab = open_at(1, :playing)
+  tab.click("New match")
+  expect tab.is_visible("Abandon this match?")
+}
+
+test "a tab that has fallen behind can't play into a round that's over" {
+  tab = open_at(1, :playing)
+  save_unheard(tab, game_at(1, 1, :judged))
+  tab.click("Play Dart, worth 5")
+  expect hand_of(tab) == ["Tree", "Wave", "Jar", "Dart", "Reed"]
+}
+
+test "a tab that has fallen behind can't wager on a hand that it hasn't shown" {
+  tab = open_at(1, :wagering)
+  save_unheard(tab, game_at(1, 3, :wagering))
+  tab.click("Wager 4")
+  expect tab.texts(css(".progress, .you .stake")) == ["Deal 3 of 4", "No wager yet"]
+}
+
+test "a tab that still shows an old ending can't erase the next match" {
+  tab = open_at(4, :revealed)
+  save_unheard(tab, game_at(2, 3, :wagering))
+  tab.click("Dig up another deck")
+  expect tab.texts(css(".progress")) == ["Deal 3 of 4"]
+}
+
+test "a yes doesn't abandon a match that another tab began after the question" {
+  tab = open_at(2, :wagering)
+  tab.click("New match")
+  show(tab, game_at(2, 3, :wagering))
+  tab.click("Abandon it")
+  expect tab.texts(css(".progress")) == ["Deal 3 of 4"]
+}
+
+test "two tabs take turns to guess, and share the guesses" {
+  tab = open_at(1, :translating)
+  other = open_tab("/")
+  pin(other, "Tree")
+  steps.guess(tab, "Rake", 5)
+  other.click("Guess 5 for Tree")
+  expect tab.count(css(".tray [aria-pressed='true']")) == 0 and saved_guesses(tab) == ["Tree 5"]
+}
+
+test "a tab that has fallen behind can't guess or rub out, and catches up" {
+  tab = open_at(1, :translating)
+  steps.guess(tab, "Tree", 5)
+  newer = game_at(2, 3, :wagering)
+  save_unheard(tab, newer)
+  tab.click(each("Guess 4 for Tree", "Rub out"))
+  expect tab.stored(:local, "match") == json.encode(newer) and tab.is_visible("Deal 3 of 4")
+}
+
+test "a tab that has missed a guess can't erase it with a move or a new match" {
+  tab = open_at(1, :translating)
+  var guessed = game_at(1, 1, :translating)
+  guessed.guess(0, 4)
+  save_unheard(tab, guessed)
+  tab.click(each("Translate Rake, worth 1–8", "New match"))
+  expect tab.stored(:local, "match") == json.encode(guessed)
 }
