@@ -25,6 +25,16 @@ pub fn translate_first_ready(tab: BrowserTab) {
   tab.click(card(tab.texts(css(".hand .ready .nickname"))[0]))
 }
 
+// Translates a card, wagers 2, and plays up to the verdict on the last of these cards.
+pub fn play_deal(tab: BrowserTab, translated: Str, cards: [Str]) {
+  tab.click(card(translated))
+  tab.click("Wager 2")
+  for round, name in cards {
+    if round > 0 { tab.click("Next round") }
+    tab.click(card(name))
+  }
+}
+
 // Opens the pencil's buttons for a sign, unless they're open already.
 pub fn pin(tab: BrowserTab, name: Str) {
   if tab.attribute(token(name), "aria-pressed") != "true" { tab.click(token(name)) }
