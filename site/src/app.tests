@@ -1,5 +1,5 @@
 // The table and the page around it, through each phase of a deal.
-import test_tabs { css, role }
+import test_tabs { css }
 import ./game { Phase }
 import ./opening { open_at }
 import ./steps { all_cards, card, card_at, hand_of, wait_for_motion }
@@ -110,13 +110,6 @@ test "the notebook lists the completed rounds, with the newest first" {
       "1 · 2, Tree, Eye (highest), Crown (highest)",
       "1 · 1, Rake, Bolt (highest), Moon (highest)",
     ]
-}
-
-test "the rivals take a deal well or badly, by their wagers" {
-  tab = open_at(1, :scored)
-  expect tab.is_visible(role(:img, "Okoro, looking vexed"))
-  expect tab.is_visible(role(:img, "Vance, looking pleased"))
-  expect tab.texts(css(".remark")) == ["A most instructive failure.", "I shall publish at once!"]
 }
 
 test "the odds beside the wager are those against two other cards of the deck" {

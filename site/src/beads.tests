@@ -2,7 +2,7 @@
 import test_tabs { BrowserTab, css, wait }
 import ./chart_layout { Point }
 import ./game { Phase }
-import ./opening { Pointer, open_at }
+import ./opening { Pointer, laptop, open_at }
 import ./samples { sign_named }
 import ./screen { click_at, is_within, middle_of, press_at, scroll_to, tap_at }
 import ./steps { saved_guesses, token, wait_out_second_tap }
@@ -15,7 +15,7 @@ fn bead(tab: BrowserTab, name: Str, value: Int) -> Point {
 }
 
 test "a click on a bead of the open sign guesses it, and typing still works" {
-  tab = open_at(1, :translating, :mouse, (1366, 768))
+  tab = open_at(1, :translating, :mouse, laptop)
   tab.click(token("Tree"))
   click_at(tab, bead(tab, "Tree", 7))
   expect saved_guesses(tab) == ["Tree 7"]
@@ -45,7 +45,7 @@ test "a fingertip can be 8 pixels off a bead" {
 test "a value that's ruled out guesses nothing, and nor does any bead once the reading is sealed" {
   (deal, phase, name, value) =
     each((1, Phase.translating, "Tree", 9), (4, Phase.revealed, "Gate", 7))
-  tab = open_at(deal, phase, :mouse, (1366, 768))
+  tab = open_at(deal, phase, :mouse, laptop)
   tab.click(token(name))
   before = tab.stored(:local, "match")
   click_at(tab, bead(tab, name, value))
@@ -54,7 +54,7 @@ test "a value that's ruled out guesses nothing, and nor does any bead once the r
 
 test "each place on the open sign's thread does what its button does, and none beside it guesses" {
   set_time_limit(240s)
-  (pointer, size) = each((Pointer.finger, (320, 640)), (Pointer.mouse, (1366, 768)))
+  (pointer, size) = each((Pointer.finger, (320, 640)), (Pointer.mouse, laptop))
   tab = open_at(3, :playing, pointer, size)
   tab.set_frame_rate(10)
 

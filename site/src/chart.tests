@@ -1,8 +1,8 @@
 // What the chart and an entry show at known points of the sample match.
 import test_tabs { BrowserTab, css }
-import ./opening { open_at }
+import ./opening { laptop, open_at }
 import ./samples { sign_named }
-import ./steps { guess, token, token_of }
+import ./steps { card, guess, token, token_of }
 
 with test_tabs
 
@@ -111,4 +111,19 @@ test "each script's threads are in rising order" {
   names = ["Rake", "Gate", "Bolt", "Bow", "Eye", "Moon", "Reed", "Kite"]
   xs = names.map(name => position(tab, name).cut(' ').0.to_int() else panic("that isn't an x"))
   expect xs == xs.sorted()
+}
+
+fn glowing(tab: BrowserTab) -> List<Text> {
+  cipher.deck
+    .filter(sign => (tab.attribute(token_of(sign), "class") else "").contains("in-play"))
+    .map(sign => Text(nickname(sign)))
+}
+
+test "just the signs that are face up glow" {
+  tab = open_at(1, :playing, :mouse, laptop)
+  expect glowing(tab) == ["Bolt", "Moon"]
+  tab.click(card("Rake"))
+  expect glowing(tab) == ["Rake", "Bolt", "Moon"]
+  tab.click("Next round")
+  expect glowing(tab) == ["Eye", "Crown"]
 }

@@ -91,3 +91,21 @@ test "in a narrow window, an entry shows on screen without flickering under the 
   expect tab.has_text(css(".entry"), "Wave is worth 9, by deduction.")
   expect 0.0 <= box.y and box.y + box.height <= 740.0
 }
+
+test "below 600 pixels the chart lies sideways under its entry, and from 600 it stands above it" {
+  (width, is_narrow) = each((599, true), (600, false))
+  tab = open_at(1, :translating, :mouse, (width, 800))
+  one = middle_of(tab, css(".chart .numeral", text: "1"))
+  nine = middle_of(tab, css(".chart .numeral", text: "9"))
+  if is_narrow {
+    expect one.x < nine.x and (one.y - nine.y).abs() < 1.0
+    scroll_to(tab, token("Tree"), 400.0)
+  } else {
+    expect one.y > nine.y and (one.x - nine.x).abs() < 1.0
+  }
+
+  tab.click(token("Tree"))
+  wait_for_motion()
+  (chart, entry) = (tab.bounding_box(css(".chart")), tab.bounding_box(css(".entry")))
+  expect if is_narrow { entry.overlaps(chart) } else { entry.y >= chart.y + chart.height }
+}

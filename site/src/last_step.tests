@@ -1,6 +1,6 @@
 // The step at which the player seals a reading.
 import test_tabs { BrowserTab, css, open_tab }
-import ./opening { open_at }
+import ./opening { laptop, open_at }
 import ./steps { card_at, guess, guess_each, pin, saved_guesses, score_row, token, wait_for_motion }
 
 with test_tabs
@@ -48,6 +48,17 @@ test "right guesses earn 2 and wrong ones cost 1, and the rivals' readings stay 
   tab.click("Seal my reading")
   expect score_row(tab, "Reading") == "28 15 right, 2 wrong | {rivals_readings}"
   expect score_row(tab, "Total") == "62 | 82 | 74"
+}
+
+test "a single guess is counted in the singular, and the stele says when none was wrong" {
+  tab = open_at(4, :reading, :mouse, laptop)
+  guess(tab, "Gate", 7)
+  expect tab.texts(css(".at-stake")) == [
+    "Your deciphered signs will earn 24 points. Your 1 guess could add up to 2, or cost up to 1.",
+  ]
+  tab.click("Seal my reading")
+  expect tab.is_visible("A tick marks each guess, and none was wrong.")
+  expect score_row(tab, "Total") == "60 | 82 | 74"
 }
 
 test "a reading can be sealed with a clash" {

@@ -19,6 +19,8 @@ import ./matches { game_at }
 
 pub type Pointer = finger | mouse
 
+pub const laptop: (Int, Int) = (1366, 768)
+
 // Opens the page in a browser that has this save already, on a touch screen if it's for a finger.
 pub fn open_page(
   saved: Str?,

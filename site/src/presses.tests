@@ -4,7 +4,7 @@ import random { Rng }
 import test_tabs { BrowserTab, css, wait }
 import ./chart_layout { Point }
 import ./matches { game_at, step }
-import ./opening { Pointer, open_at, show }
+import ./opening { Pointer, laptop, open_at, show }
 import ./screen { click_at, middle_of, press_at, scroll_to, tap_at }
 import ./steps {
   card, card_at, guess_each, hand_of, saved_guesses, token, wait_for_motion, wait_out_second_tap,
@@ -67,7 +67,7 @@ test "a slow second tap on a sign doesn't press the button that has covered it" 
 }
 
 test "a slow second click on How to play doesn't close it by its backdrop, until a second is up" {
-  tab = open_at(1, :playing, :mouse, (1366, 768))
+  tab = open_at(1, :playing, :mouse, laptop)
   spot = middle_of(tab, "How to play")
   for (pause, dialogs) in [(0s, 1), (990ms, 1), (10ms, 0)] {
     wait(pause)
@@ -90,7 +90,7 @@ fn score_the_deal(tab: BrowserTab) -> Point {
 
 test "a click that's over 10 pixels off counts at once, and so does a key" {
   set_time_limit(120s)
-  tab = open_at(1, :judged, :mouse, (1366, 768))
+  tab = open_at(1, :judged, :mouse, laptop)
   spot = score_the_deal(tab)
   click_at(tab, Point { x: spot.x + 8.0, y: spot.y + 5.0 })
   expect tab.is_visible("Deal 1 is over.")
@@ -106,7 +106,7 @@ test "a click that's over 10 pixels off counts at once, and so does a key" {
 test "a click on nothing doesn't cut the second short, but one on another control does" {
   set_time_limit(120s)
   (between, deal) = each((css("h1"), "Deal 1 of 4"), (token("Tree"), "Deal 2 of 4"))
-  tab = open_at(1, :judged, :mouse, (1366, 768))
+  tab = open_at(1, :judged, :mouse, laptop)
   spot = score_the_deal(tab)
   tab.click(between)
   click_at(tab, spot)
@@ -114,7 +114,7 @@ test "a click on nothing doesn't cut the second short, but one on another contro
 }
 
 test "a second click counts at once on the same control, or on a neighbor that was there already" {
-  tab = open_at(1, :translating, :mouse, (1366, 768))
+  tab = open_at(1, :translating, :mouse, laptop)
   for is_open in ["true", "false", "true"] {
     tab.click(token("Tree"))
     expect tab.attribute(token("Tree"), "aria-pressed") == is_open
@@ -159,7 +159,7 @@ test "no control's press, if it's repeated within a second, does any more than i
     (Pointer.finger, (320, 640)),
     (Pointer.finger, (390, 844)),
     (Pointer.finger, (844, 390)),
-    (Pointer.mouse, (1366, 768)),
+    (Pointer.mouse, laptop),
   )
   var rng = random.new(size.0)
   tab = open_at(1, :translating, pointer, size)
