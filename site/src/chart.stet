@@ -130,7 +130,7 @@ view Token(thread: Thread, layout: Layout) {
     tabindex="0"
     aria-pressed={study.pinned == @sign}
     aria-label="{nickname(@sign)} is worth {values_in_full(session.possible[@sign])}{@aside}"
-    on.pointerenter={study.point_at(@sign, in_chart: true)}
+    on.pointerenter={study.point_at(:token(@sign))}
     on.pointerleave={study.point_at(none)}
     on.mousedown={event.stop_propagation()}
     on.click={study.toggle_pin(@sign)}

@@ -68,9 +68,9 @@ view HandCard(sign: Sign, slide: Slide?) {
     style.--phone-down={slide?.on_a_phone.down}
     aria-label="{@verb}{nickname(sign)}, worth {values_in_full(@values)}{guess_aside(@guess, @is_clashing)}"
     aria-describedby="forecast-{sign}"
-    on.pointerenter={study.point_at(sign)}
+    on.pointerenter={study.point_at(:card(sign))}
     on.pointerleave={study.point_at(none)}
-    on.focus={study.point_at(sign)}
+    on.focus={study.point_at(:card(sign))}
     on.blur={study.point_at(none)}
     on.click={choose()}
   >

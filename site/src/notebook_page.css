@@ -12,12 +12,6 @@ h2 { margin: 0; font-size: 1.35rem; font-style: italic; font-weight: 600; }
 .deciphered { margin: 0 auto 0 0; color: var(--pencil); font-size: 0.92rem; }
 
 .leaf { display: flow-root; margin: 0; padding: 0; }
-.foot { display: contents; }
-
-/* An entry mustn't take the pointer from its sign by shortening the page. So it lies over the
-   legend, which keeps its place unseen. */
-.slip { float: left; width: 100%; margin-right: -100%; }
-.has-entry + .key { visibility: hidden; }
 
 .hint { margin: 0.5rem 0 0; font-size: 0.88rem; font-style: italic; text-align: center; }
 
@@ -38,17 +32,6 @@ h2 { margin: 0; font-size: 1.35rem; font-style: italic; font-weight: 600; }
 
 @media (max-width: 599px) {
   .notebook { margin-inline: 0.4rem 0.2rem; padding-inline: 0.7rem 0.5rem; }
-
-  /* The chart is taller than a phone, so an entry stays in view at its foot. The pencil's buttons
-     go lowest, where they don't move as the words change. */
-  .has-entry { position: sticky; bottom: 0; display: flex; flex-direction: column-reverse; }
-  .has-entry + .key { visibility: visible; }
-
-  /* All that's drawn there takes the pointer, but the gap that a lifted entry leaves doesn't. */
-  .has-entry { pointer-events: none; }
-  .has-entry > :global(*) { pointer-events: auto; }
-  .has-entry > :global(:not(.open)) { translate: 0 calc(-1 * var(--lift)); }
-  .slip { margin: 0; padding: 0.4rem; border: 1px solid var(--pencil); background: var(--paper); }
 }
 
 /* The legend's drawings keep their paper, as the chart does. */

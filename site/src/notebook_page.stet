@@ -1,15 +1,11 @@
 // The player's notebook, which lies open beside the table.
-import page
 import widgets/tabs
 import ./chart { Chart }
 import ./cipher { deck_size }
-import ./entry { ClashList, Entry }
-import ./pencil_tray { PencilTray }
+import ./entry { ClashList }
+import ./foot { Foot }
 import ./round_log { RoundLog }
 import ./session
-import ./study
-
-const lift_gap = 4.0
 
 table Leaf | title: Str {
   order    | "Order"
@@ -37,40 +33,12 @@ pub view NotebookPage() {
       match @open_leaf {
         :order => {
           <Chart/>
-          <Foot/>
-          <div class="key"><ClashList clashes={session.clashes}/><Legend/></div>
+          <Foot><ClashList clashes={session.clashes}/><Legend/></Foot>
         }
         :rounds => <RoundLog/>
       }
     </tabs.Panel>
   </section>
-}
-
-// The pencil's buttons and the entry, which lie over the chart in a narrow window.
-view Foot() {
-  var lift = 0.0
-
-  // An entry that covered the sign under the pointer would take the pointer from it, and flicker.
-  // So it goes just above that sign, with any news that isn't part of the buttons.
-  task keep_clear_of_the_pointer {
-    restart on study.under_pointer
-
-    @lift = 0.0
-    sign = study.under_pointer else return
-    await next_draw()
-    token = page.rect("#sign-{sign}") else return
-    slip = page.rect(".slip") else return
-    lowest = page.rect(".pencil:not(.open)") else slip
-    if slip.y < token.y + token.height { @lift = lowest.y + lowest.height - token.y + lift_gap }
-  }
-
-  <div class="foot" class.has-entry={study.subject is not none} style.--lift="{@lift}px">
-    <PencilTray/>
-    if study.subject is some(sign) {
-      // A press here mustn't move the focus, which a typed guess and a card's entry depend on.
-      <div class="slip" on.mousedown.prevent={}><Entry sign={sign}/></div>
-    }
-  </div>
 }
 
 view Legend() {

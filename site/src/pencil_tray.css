@@ -1,12 +1,8 @@
-/* It stays in view while any of the chart does. */
-.open { position: sticky; z-index: 1; bottom: 0; }
-
 .tray {
   display: flex;
   flex-wrap: wrap;
   align-items: center;
   gap: 0.2rem 0.6rem;
-  margin-top: 0.3rem;
   padding: 0.25rem 0.4rem;
   border: 1px dashed var(--graphite);
   background: var(--paper);
@@ -36,8 +32,6 @@ button { min-height: 2.2rem; padding-inline: 0.5rem; }
 .pencil-news:not(:empty) { padding: 0.2rem 0.4rem; }
 
 @media (max-width: 599px) {
-  .open { position: static; display: flex; flex-direction: column-reverse; }
-  .tray { margin: 0; }
   .values { order: 1; width: 100%; }
   .values button { flex: 1; max-width: 3.2rem; min-height: 2.6rem; }
 }

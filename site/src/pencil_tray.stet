@@ -1,4 +1,4 @@
-// The buttons and the keys for guessing a sign's value.
+// The buttons and the keys for guessing a sign's value, and the news of what a guess rubbed out.
 import ./cards { Chip }
 import ./cipher { Sign }
 import ./pencil { can_guess }
@@ -7,22 +7,12 @@ import ./signs { nickname }
 import ./study
 import ./wording { pencil_news }
 
-pub view PencilTray() {
-  <div class="pencil" class.open={study.guessable is not none}>
-    if study.guessable is some(sign) { <Tray sign={sign} key={sign}/> }
-    <p class="pencil-news" role="status" on.mousedown.prevent={}>
-      {pencil_news(session.pencil.erased)}
-    </p>
-  </div>
+pub view PencilNews(...p) {
+  <p class="pencil-news" role="status" ...>{pencil_news(session.pencil.erased)}</p>
 }
 
-view Tray(sign: Sign) {
+pub view Tray(sign: Sign, ...div) {
   live guess = session.pencil.guess_at(sign)
-
-  task come_into_view {
-    await next_draw()
-    Window.scroll_into_view("tray")
-  }
 
   fn close() {
     study.unpin()
@@ -36,6 +26,7 @@ view Tray(sign: Sign) {
     tabindex="-1"
     aria-label="Guess {nickname(sign)}"
     on.keydown={if event.key == "Escape" { close() } else { guess_by_key(sign, event) }}
+    ...
   >
     <span class="question">"Guess "<Chip sign={sign}/></span>
     <span class="values">

@@ -365,7 +365,7 @@ test "each guess and each clash shows on the chart, in its entry and on its face
     clashing = clashing_signs(Notebook(game.your_evidence()), guesses)
     marks = deck.map(sign => Text(if clashing.has(sign) { "?!" } else { "?" }))
     expect tab.texts(css(".tag")) == guesses.map(((sign, value)) => "{value}{marks[sign]}")
-    expect tab.count(css(".key .clashes li")) == clashing.size / 2
+    expect tab.count(css(".footnotes .clashes li")) == clashing.size / 2
     expect_just(tab, ".tag", guesses.map(((sign, _)) => ".tag[data-sign='{sign}']"))
     expect_just(
       tab,

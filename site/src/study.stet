@@ -4,14 +4,16 @@ import ./notebook { Comparison }
 import ./readings { is_deciphered, standings_against }
 import ./session
 
-var pointed: Sign? = none
-var is_pointing_in_chart = false
+// A sign can be pointed at in two places: its token in the chart, and its card in the hand.
+pub type Pointed = token(Sign) | card(Sign)
+
+pub var pointed: Pointed? = none
 pub var pinned: Sign? = none
 
-// The sign of the chart that the pointer is on. A card can be pointed at too, but isn't this.
-pub live under_pointer: Sign? = if @is_pointing_in_chart { @pointed } else { none }
-
-pub live subject: Sign? = if @pointed is none { @pinned } else { @pointed }
+pub live subject: Sign? = match @pointed {
+  some(:token(sign) | :card(sign)) => sign
+  none => @pinned
+}
 
 // How each sign of the deck stands against the subject. It's empty if there's no subject.
 pub live standings: List<Comparison> = match @subject {
@@ -26,10 +28,7 @@ pub live guessable: Sign? = match @pinned {
   else => none
 }
 
-pub fn point_at(sign: Sign?, in_chart: Bool = false) {
-  @pointed = sign
-  @is_pointing_in_chart = in_chart
-}
+pub fn point_at(place: Pointed?) { @pointed = place }
 
 pub fn toggle_pin(sign: Sign) {
   @pinned = if @pinned == sign { none } else { sign }

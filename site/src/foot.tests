@@ -1,10 +1,10 @@
-// In a narrow window, an entry lies over the foot of the chart.
+// Where an entry goes, and what a press on it does, mostly in a narrow window.
 import test_tabs { BrowserTab, css, wait }
 import ./opening { Pointer, open_at }
 import ./screen {
   click_at, is_within, middle, middle_of, move_mouse_to, press_at, scroll_to, tap_at,
 }
-import ./steps { guess_each, saved_guesses, token, wait_for_motion, wait_out_second_tap }
+import ./steps { card, guess_each, saved_guesses, token, wait_for_motion, wait_out_second_tap }
 
 with test_tabs
 
@@ -108,4 +108,13 @@ test "below 600 pixels the chart lies sideways under its entry, and from 600 it 
   wait_for_motion()
   (chart, entry) = (tab.bounding_box(css(".chart")), tab.bounding_box(css(".entry")))
   expect if is_narrow { entry.overlaps(chart) } else { entry.y >= chart.y + chart.height }
+}
+
+test "pointing at a card doesn't lift its entry, though that hides its sign in the chart" {
+  tab = open_at(1, :translating, :mouse, (390, 844))
+  tab.hover(card("Rake"))
+  slip = tab.bounding_box(css(".slip"))
+  expect tab.texts(css(".entry .sign-chip")) == ["Rake"]
+  expect slip.y < middle_of(tab, token("Rake")).y
+  expect slip.y + slip.height > 843.5
 }
