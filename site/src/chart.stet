@@ -3,9 +3,10 @@ import ./bounds { Link }
 import ./cards { Strokes }
 import ./chart_layout { Layout, Thread, lines, threads }
 import ./cipher { Script, Value, all_values, script_of }
+import ./focus
 import ./notebook { links_in }
-import ./pencil_tray { guess_by_key }
 import ./session
+import ./sign_button { SignButton }
 import ./signs { nickname }
 import ./study
 import ./wording { guess_aside, guess_tag, values_in_full }
@@ -26,7 +27,7 @@ pub view Chart() {
     viewBox={@layout.view_box()}
     role="group"
     aria-label="The known order"
-    on.mousedown={keep_typing(event)}
+    on.mousedown={focus.press_on_chart(event)}
   >
     <Paper layout={@layout}/>
     for thread in @all_threads { <Beads thread={thread} layout={@layout}/> }
@@ -42,13 +43,6 @@ pub view Chart() {
       }
     }
   </svg>
-}
-
-// A press on anything but a sign gives the open buttons the focus, so that a typed value is heard.
-fn keep_typing(event: PointerEvent) {
-  if study.guessable is none { return }
-  event.prevent_default()
-  Window.focus("tray")
 }
 
 fn layout_for_window() -> Layout {
@@ -116,7 +110,8 @@ view Token(thread: Thread, layout: Layout) {
   live aside = guess_aside(@guess, session.is_clashing(@sign))
   live rounding = if @is_known { 4 } else if @guess is none { 12 } else { 0 }
 
-  <g
+  <SignButton
+    sign={@sign}
     class="token {script_of(@sign).name}"
     class.known={@is_known}
     class.guessed={@guess is not none}
@@ -125,33 +120,14 @@ view Token(thread: Thread, layout: Layout) {
     class.faded={@standing == :unknown}
     style.translate="{@at.x}px {@at.y}px"
     data-sign={@sign}
-    id="sign-{@sign}"
-    role="button"
-    tabindex="0"
-    aria-pressed={study.pinned == @sign}
     aria-label="{nickname(@sign)} is worth {values_in_full(session.possible[@sign])}{@aside}"
-    on.pointerenter={study.point_at(:token(@sign))}
-    on.pointerleave={study.point_at(none)}
-    on.mousedown={event.stop_propagation()}
-    on.click={study.toggle_pin(@sign)}
-    on.keydown.enter={study.toggle_pin(@sign)}
-    on.keydown.space.prevent={study.toggle_pin(@sign)}
-    on.keydown.escape={study.unpin()}
-    on.keydown.tab={
-      // The pencil's buttons would otherwise come after all the other signs.
-      if study.guessable == @sign {
-        event.prevent_default()
-        Window.focus("tray-0")
-      }
-    }
-    on.keydown={guess_by_key(@sign, event)}
   >
     <rect x="-12" y="-12" width="24" height="24" rx={@rounding}/>
     <g transform="scale(0.72)"><Strokes sign={@sign}/></g>
     if not @is_subject and @standing is some(standing) {
       <text class="mark" transform={layout.mark_transform(thread, @guess)}>{standing.mark}</text>
     }
-  </g>
+  </SignButton>
 }
 
 // A screen reader hears the guess from its sign.

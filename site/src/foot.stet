@@ -5,6 +5,7 @@
 // narrow one, where the chart is taller than the screen, they lie over it at the screen's foot.
 import page
 import ./entry { Entry }
+import ./focus
 import ./pencil_tray { PencilNews, Tray }
 import ./study
 
@@ -22,7 +23,7 @@ pub view Foot(children: view()) {
     @lift = 0.0
     some(:token(sign)) = study.pointed else return
     await next_draw()
-    token = page.rect("#sign-{sign}") else return
+    token = page.rect("#{focus.token_id(sign)}") else return
     slip = page.rect(".slip") else return
     lowest = page.rect(".pencil:not(.open)") else slip
     if slip.y < token.y + token.height { @lift = lowest.y + lowest.height - token.y + lift_gap }
@@ -33,17 +34,16 @@ pub view Foot(children: view()) {
 
     if study.guessable is none { return }
     await next_draw()
-    Window.scroll_into_view("tray")
+    Window.scroll_into_view(focus.tray_id)
   }
 
   <div class="foot" class.has-entry={study.subject is not none} style.--lift="{@lift}px">
     <div class="pencil" class.open={study.guessable is not none}>
       if study.guessable is some(sign) { <Tray class="buttons" sign={sign} key={sign}/> }
-      <PencilNews on.mousedown.prevent={}/>
+      <PencilNews on.mousedown={focus.press_on_words(event)}/>
     </div>
     if study.subject is some(sign) {
-      // A press here mustn't move the focus, which a typed guess and a card's entry depend on.
-      <div class="slip" on.mousedown.prevent={}><Entry sign={sign}/></div>
+      <div class="slip" on.mousedown={focus.press_on_words(event)}><Entry sign={sign}/></div>
     }
   </div>
   <div class="footnotes">children()</div>

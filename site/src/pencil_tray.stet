@@ -1,10 +1,10 @@
 // The buttons and the keys for guessing a sign's value, and the news of what a guess rubbed out.
 import ./cards { Chip }
 import ./cipher { Sign }
+import ./focus
 import ./pencil { can_guess }
 import ./session
 import ./signs { nickname }
-import ./study
 import ./wording { pencil_news }
 
 pub view PencilNews(...p) {
@@ -14,25 +14,22 @@ pub view PencilNews(...p) {
 pub view Tray(sign: Sign, ...div) {
   live guess = session.pencil.guess_at(sign)
 
-  fn close() {
-    study.unpin()
-    Window.focus("sign-{sign}")
-  }
-
   <div
     class="tray"
-    id="tray"
+    id={focus.tray_id}
     role="group"
     tabindex="-1"
     aria-label="Guess {nickname(sign)}"
-    on.keydown={if event.key == "Escape" { close() } else { guess_by_key(sign, event) }}
+    on.keydown={
+      if event.key == "Escape" { focus.close_tray(sign) } else { guess_by_key(sign, event) }
+    }
     ...
   >
     <span class="question">"Guess "<Chip sign={sign}/></span>
     <span class="values">
       for index, value in session.possible[sign] key value {
         <button
-          id="tray-{index}"
+          id={focus.value_id(index)}
           aria-label="Guess {value} for {nickname(sign)}"
           aria-pressed={@guess == value}
           on.click={session.guess(sign, value)}
@@ -45,7 +42,7 @@ pub view Tray(sign: Sign, ...div) {
       if @guess is not none {
         <button class="ghost" on.click={session.rub_out(sign)}>"Rub out"</button>
       }
-      <button class="ghost" on.click={close()}>"Done"</button>
+      <button class="ghost" on.click={focus.close_tray(sign)}>"Done"</button>
     </span>
   </div>
 }
