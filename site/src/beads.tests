@@ -1,8 +1,8 @@
 // Guessing by a click or a tap on the chart's beads.
 import test_tabs { BrowserTab, css, wait }
-import ./chart_layout { Point }
 import ./game { Phase }
 import ./opening { Pointer, laptop, open_at }
+import ./point { Point }
 import ./samples { sign_named }
 import ./screen { click_at, is_within, middle_of, press_at, scroll_to, tap_at }
 import ./steps { saved_guesses, token, wait_out_second_tap }

@@ -90,8 +90,10 @@ view BeadTargets(thread: Thread, layout: Layout) {
     <path role="presentation" d={layout.surroundings_path(thread)} on.click={}/>
     for value in session.possible[thread.sign] key value {
       if F64(value) == thread.middle() { continue }
+      // It isn't a button, so `data-control` is what brings it under the rule in presses.stet.
       <path
         class="bead-target"
+        data-control=""
         role="presentation"
         d={layout.target_path(thread, value)}
         on.click={session.guess(thread.sign, value)}

@@ -4,6 +4,7 @@ import ./bounds { Link, above, at_least }
 import ./cipher { Cipher, Script, Sign, Value, deck, deck_size, script_of, script_size }
 import ./evidence { Round }
 import ./notebook { links_in }
+import ./point { Point }
 import ./readings { allows }
 import ./seats { Seat }
 
@@ -13,8 +14,6 @@ const token_reach = 13.0
 const note_reach = 22.0
 const lane_gap = 6.0
 const lane_width = thread_gap * F64(script_size)
-
-pub data Point { x: F64, y: F64 }
 
 // A sign's place in the chart. Each script's threads are sorted, so that they end as a staircase.
 pub data Thread { key sign: Sign, across: F64, low: Value, high: Value }

@@ -1,5 +1,6 @@
 // A whole match. Only this file holds the cipher and the rivals' hands and clues.
-// A move that's out of turn changes nothing, so a click that comes twice does no harm.
+// A move that's out of turn changes nothing. A click that comes twice may land on the next move's
+// control, which is in turn, so it's presses.stet that drops those.
 import json { Json }
 import random { Rng }
 import ./cipher { Cipher, Script, Sign, Value, deck_size, script_of, script_size }

@@ -1,23 +1,37 @@
-// Drops a tap or a click that repeats one from the last second, if a different control has come
-// under it since. Stet does the same by itself, but only for half a second.
+// The second-tap rule: drops a tap or a click that repeats one from the last second, if a different
+// control has come under it since. Stet does the same by itself, but only for half a second.
 import browser
-import ./chart_layout { Point }
+import ./point { Point }
 
 const wary_time = 1s
 const reach = 10.0
+
+// A second press may land anywhere within reach of the first, and by then the page has changed. So
+// what lies within reach is noted beforehand, though a browser can only say what's at one spot.
+//
+// The middle and the rim are enough, since every control is wider than `reach`. One that comes
+// within reach must either cover the middle or cross the rim. Sixteen spots on the rim are 4 pixels
+// apart, so only a sliver of a control can lie between two. A control that's missed in that way is
+// taken for a new one, which costs a press and never makes a move.
 const rim_spots = 16
 
-// A dialog counts, since a press on its backdrop closes it.
-const controls = `button, [role="button"], .bead-target, dialog`
+// A dialog counts, since a press on its backdrop closes it. Anything else that acts on a press
+// without being a button has to say so, with the attribute `data-control`.
+const controls = `button, [role="button"], dialog, [data-control]`
 
-// Where and when a pointer came down. A click's own place won't do, since a phone moves that to the
-// nearest control.
-data Landing { spot: Point, time: MonotonicTime }
+// A pointer at a place and a time.
+data Contact { spot: Point, time: MonotonicTime }
 
-// A press that counted, when it ended, and the controls that lay within reach before it acted.
-data Press { spot: Point, time: MonotonicTime, control: Element?, around: List<(Point, Element?)> }
+// The control that lay at a spot, if any did.
+data Sighting { spot: Point, control: Element? }
 
-var landing: Landing? = none
+// A press that counted: its end, the control that it was on, and what lay around it before it
+// acted.
+data Press { end: Contact, control: Element?, around: List<Sighting> }
+
+// Where and when the pointer came down. A click's own place won't do, since a phone moves that to
+// the nearest control.
+var landing: Contact? = none
 var recent: List<Press> = []
 
 // These listeners come before those of any control, in a dialog too. Dropping the mousedown keeps
@@ -29,7 +43,7 @@ pub fn drop_stray_presses() {
 }
 
 fn note_landing(event: MouseEvent) {
-  @landing = Landing {
+  @landing = Contact {
     spot: Point { x: event.client_x, y: event.client_y },
     time: Clock.monotonic(),
   }
@@ -47,36 +61,38 @@ fn hear_click(event: MouseEvent) {
 fn drop_if_stray(event: MouseEvent) -> Bool {
   here = @landing else return false
   control = control_of(event.target_element) else return false
-  is_stray = @recent.any(
-    press => here.is_soon_after(press) and here.is_near(press) and is_new_since(press, control)
-  )
-  if is_stray {
-    event.prevent_default()
-    event.stop_immediate_propagation()
-  }
+  repeated = @recent.filter(press => here.is_soon_after(press.end) and here.is_near(press.end))
+  if repeated.all(press => was_there_for(press, control)) { return false }
 
-  is_stray
+  event.prevent_default()
+  event.stop_immediate_propagation()
+  true
 }
 
-fn remember(here: Landing, control: Element?) {
+fn remember(here: Contact, control: Element?) {
   // Someone who has used a control elsewhere is no longer repeating a press.
-  @recent.retain(press => here.is_soon_after(press) and (control is none or here.is_near(press)))
-  around = middle_and_rim(here.spot).map(spot => (spot, control_at(spot)))
-  @recent.push(Press { spot: here.spot, time: Clock.monotonic(), control, around })
+  @recent.retain(
+    press => here.is_soon_after(press.end) and (control is none or here.is_near(press.end))
+  )
+
+  // The second runs from now, however long the pointer was held down.
+  end = Contact { ..here, time: Clock.monotonic() }
+  around = middle_and_rim(here.spot).map(spot => Sighting { spot, control: control_at(spot) })
+  @recent.push(Press { end, control, around })
 }
 
-fn Landing.is_soon_after(self, press: Press) -> Bool { @time - press.time < wary_time }
+fn Contact.is_soon_after(self, earlier: Contact) -> Bool { @time - earlier.time < wary_time }
 
-fn Landing.is_near(self, press: Press) -> Bool {
-  (@spot.x - press.spot.x).hypot(@spot.y - press.spot.y) <= reach
-}
+fn Contact.is_near(self, other: Contact) -> Bool { @spot.distance_to(other.spot) <= reach }
 
-// A neighbor that lay within reach already isn't new, unless it has since covered more of that.
-fn is_new_since(press: Press, control: Element) -> Bool {
-  if control.is_same_node(press.control) { return false }
-  others = press.around.filter(((_, then)) => not control.is_same_node(then))
-  others.size == press.around.size
-    or others.any(((spot, _)) => control.is_same_node(control_at(spot)))
+// Whether this is the control that was pressed, or a neighbor that lay within reach then and covers
+// only spots that it covered then.
+fn was_there_for(press: Press, control: Element) -> Bool {
+  if control.is_same_node(press.control) { return true }
+  press.around.any(seen => control.is_same_node(seen.control))
+    and press.around
+      .filter(seen => control.is_same_node(control_at(seen.spot)))
+      .all(seen => control.is_same_node(seen.control))
 }
 
 fn middle_and_rim(middle: Point) -> List<Point> {

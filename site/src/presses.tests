@@ -2,7 +2,6 @@
 // The waits here are the gaps between presses, which are what's being tested.
 import random { Rng }
 import test_tabs { BrowserTab, css, wait }
-import ./chart_layout { Point }
 import ./matches { game_at, step }
 import ./opening { Pointer, laptop, open_at, show }
 import ./screen { click_at, middle_of, press_at, scroll_to, tap_at }

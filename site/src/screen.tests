@@ -1,7 +1,7 @@
 // Helpers that go by places on the screen, as a finger does, and not by what's meant to be there.
 import test_tabs { BoundingBox, BrowserTab, css }
-import ./chart_layout { Point }
 import ./opening { Pointer }
+import ./point { Point }
 import ./steps { wait_for_motion }
 
 pub fn middle(box: BoundingBox) -> Point {
