@@ -16,7 +16,7 @@ CARDS = [".tablet .strokes", ".nickname", ".worth", ".gauge i"]
 SCENES = [
     ("", CHART + CARDS + [".legend svg", ".forecast"]),
     ("await click('#sign-12'); await click('#tray-0')", [".tag text", ".mark", ".hunch", ".sign-chip .strokes"]),
-    ("await play_until('.ribbon')", CARDS + [".line", ".ribbon", ".beads i"]),
+    ("await play_until('.ribbon')", CARDS + [".line", ".ribbon", ".pips i"]),
     ("await click('[role=tab][aria-selected=false]')", [".logged .strokes"]),
     ("hide('.logged > *')", [".logged"]),
     ("await play_until('.spent')", [".tablet .strokes", ".worth"]),

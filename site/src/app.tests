@@ -43,7 +43,7 @@ test "a round names its highest card, and the winner leads the next one blind" {
   expect tab.texts(css(".highest .nickname")) == ["Wave"]
   expect tab.texts(css(".spot .worth")) == ["1–8", "2–9", "1–8"]
   expect tab.texts(css(".stake")) == ["Won 0, wagered 1", "Won 1, wagered 2", "Won 0, wagered 2"]
-  expect (tab.count(css(".you .beads i")), tab.count(css(".you .beads .won"))) == (2, 1)
+  expect (tab.count(css(".you .pips i")), tab.count(css(".you .pips .won"))) == (2, 1)
   expect tab.texts(css(".progress")) == ["Deal 1 of 4 · Round 1 of 4"]
 
   tab.press("enter")
@@ -134,7 +134,7 @@ test "a win beyond a wager is marked, and regretted" {
   tab.click("Next round")
   tab.click(card("Tree"))
   expect tab.texts(css(".okoro .stake")) == ["Won 2, wagered 1"]
-  expect tab.count(css(".okoro .beads .extra")) == 1
+  expect tab.count(css(".okoro .pips .extra")) == 1
   expect tab.texts(css(".okoro .remark")) == ["Oh dear. I didn't want that one."]
 }
 

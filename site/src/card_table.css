@@ -46,10 +46,10 @@ p { margin: 0; }
 .score { margin-left: 0.5em; color: var(--gold); font-size: 0.88em; }
 .stake { color: var(--dim-sand); font-size: 0.85em; }
 
-.beads { display: flex; justify-content: center; gap: 3px; margin-top: 0.2rem; }
-.beads i { width: 0.6rem; height: 0.6rem; border: 1px solid var(--gold); border-radius: 50%; }
-.beads .won { background: var(--gold); transition: background 0.3s 0.5s; }
-.beads .extra { border-color: #f07b62; background: #f07b62; animation: appear 0.3s 0.5s both; }
+.pips { display: flex; justify-content: center; gap: 3px; margin-top: 0.2rem; }
+.pips i { width: 0.6rem; height: 0.6rem; border: 1px solid var(--gold); border-radius: 50%; }
+.pips .won { background: var(--gold); transition: background 0.3s 0.5s; }
+.pips .extra { border-color: #f07b62; background: #f07b62; animation: appear 0.3s 0.5s both; }
 
 .spot {
   --card-width: clamp(4.4rem, min(19cqw, 11.5vh), 7.5rem);
@@ -97,8 +97,8 @@ p { margin: 0; }
 
 @media (forced-colors: active) {
   .played { forced-color-adjust: none; }
-  .beads .won { background: CanvasText; }
-  .beads .extra { background: Highlight; }
+  .pips .won { background: CanvasText; }
+  .pips .extra { background: Highlight; }
 }
 
 @keyframes turn-over { from { transform: perspective(30rem) rotateY(90deg) scale(1.15); } }

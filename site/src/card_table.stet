@@ -62,9 +62,9 @@ view Standing(seat: Seat) {
     </p>
     if @game.wager_of(seat, @game.deal) is some(wager) {
       <p class="stake">"Won {@wins}, wagered {wager}"</p>
-      <p class="beads">
-        for bead in 0..max(wager, @wins) {
-          <i class.won={bead < @wins} class.extra={bead >= wager}></i>
+      <p class="pips">
+        for pip in 0..max(wager, @wins) {
+          <i class.won={pip < @wins} class.extra={pip >= wager}></i>
         }
       </p>
     } else {

@@ -1,6 +1,6 @@
 // The drawings of signs and cards.
 import ./cipher { Sign, Value, all_values, script_of }
-import ./readings { is_deciphered }
+import ./sign_facts { is_deciphered }
 import ./signs { nickname, strokes }
 import ./wording { guess_tag, range_label }
 

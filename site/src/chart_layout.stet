@@ -5,8 +5,8 @@ import ./cipher { Cipher, Script, Sign, Value, deck, deck_size, script_of, scrip
 import ./evidence { Round }
 import ./notebook { links_in }
 import ./point { Point }
-import ./readings { allows }
 import ./seats { Seat }
+import ./sign_facts { allows }
 
 const margin = 22.0
 const thread_gap = 26.0

@@ -3,8 +3,8 @@ import ./cards { Chip }
 import ./cipher { Sign }
 import ./clashes { Clash }
 import ./notebook { Comparison }
-import ./readings { is_deciphered, relatives }
 import ./session
+import ./sign_facts { is_deciphered, relatives }
 import ./signs { nickname }
 import ./study
 import ./wording { clash_sentence, values_in_full }

@@ -2,7 +2,7 @@
 import ./cipher { Cipher, Sign, Value, deck }
 import ./evidence { Evidence }
 import ./notebook { Notebook }
-import ./readings { is_deciphered, possible_by_sign }
+import ./sign_facts { is_deciphered, possible_by_sign }
 import ./signs { nickname }
 import ./wording { listed }
 
@@ -17,7 +17,7 @@ fn gain_from_last_round(evidence: Evidence) -> Gain {
   // Each value that's announced is the sign's own, under every cipher that fits the evidence.
   claim every cipher: Cipher {
     if evidence.fits(cipher) {
-      every reading in result.deciphered { cipher.value(reading.0) == reading.1 }
+      every found in result.deciphered { cipher.value(found.0) == found.1 }
     }
   }
 
@@ -25,7 +25,7 @@ fn gain_from_last_round(evidence: Evidence) -> Gain {
   claim every sign: Sign {
     is_new = is_deciphered(Notebook(evidence).possible_values(sign))
       and Notebook(without_last_round(evidence)).possible_values(sign).size > 1
-    result.deciphered.any(reading => reading.0 == sign) == is_new
+    result.deciphered.any(found => found.0 == sign) == is_new
   }
 
   before = possible_by_sign(Notebook(without_last_round(evidence)))
@@ -50,8 +50,8 @@ pub fn findings(evidence: Evidence) -> Text {
   Gain { deciphered, ruled_out } = gain_from_last_round(evidence)
   if deciphered.size > most_named { return "A breakthrough: {deciphered.size} signs deciphered!" }
   if not deciphered.is_empty() {
-    readings = deciphered.map(((sign, value)) => "{nickname(sign)} is {value}")
-    return "Deciphered: {listed(readings, "and")}!"
+    phrases = deciphered.map(((sign, value)) => "{nickname(sign)} is {value}")
+    return "Deciphered: {listed(phrases, "and")}!"
   }
 
   if ruled_out == 0 { return "Your notebook rules out no more values." }

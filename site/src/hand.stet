@@ -4,8 +4,8 @@ import ./cipher { Sign }
 import ./deals { rounds_in, spare_cards }
 import ./forecast { forecast }
 import ./hand_layout { Slide, laid_out, phone_row_size, slide_of }
-import ./readings { is_deciphered }
 import ./session
+import ./sign_facts { is_deciphered }
 import ./signs { nickname }
 import ./study
 import ./wording { guess_aside, values_in_full }

@@ -3,7 +3,7 @@
 import ./cipher { Cipher, Sign, Value, deck_size, script_of }
 import ./evidence { Evidence }
 import ./notebook { Notebook }
-import ./readings { is_deciphered, possible_by_sign }
+import ./sign_facts { is_deciphered, possible_by_sign }
 
 const most_in_a_phone_row = 6
 

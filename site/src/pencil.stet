@@ -3,7 +3,7 @@ import json { Json }
 import ./cipher { Sign, Value, deck, deck_size, script_of }
 import ./evidence { Evidence }
 import ./notebook { Notebook }
-import ./readings { is_deciphered }
+import ./sign_facts { is_deciphered }
 
 // Why a guess was rubbed out.
 pub type Cause = by_hand | taken_by(Sign) | ruled_out | confirmed

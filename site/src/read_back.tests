@@ -230,7 +230,7 @@ test "each round says just what it added to the notebook" {
 
 fn expected_findings(was: [List<Value>], now: [List<Value>]) -> (Text, Text) {
   solved = deck.filter(sign => now[sign].size == 1 and was[sign] != now[sign])
-  readings = solved.map(sign => "{nickname(sign)} is {now[sign][0]}")
+  phrases = solved.map(sign => "{nickname(sign)} is {now[sign][0]}")
   lost = was.flatten().size - now.flatten().size
   match solved.size {
     0 if lost == 0 => ("nothing", "Your notebook rules out no more values.")
@@ -238,7 +238,7 @@ fn expected_findings(was: [List<Value>], now: [List<Value>]) -> (Text, Text) {
       "narrowed",
       "Your notebook rules out {lost} more {if lost == 1 { "value" } else { "values" }}.",
     )
-    1..=3 => ("named", "Deciphered: {listed(readings, "and")}!")
+    1..=3 => ("named", "Deciphered: {listed(phrases, "and")}!")
     else => ("counted", "A breakthrough: {solved.size} signs deciphered!")
   }
 }

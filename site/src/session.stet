@@ -4,7 +4,7 @@ import ./cipher { Sign, Value }
 import ./clashes { find_clashes }
 import ./game { Game }
 import ./notebook { Notebook }
-import ./readings { is_deciphered, possible_by_sign }
+import ./sign_facts { is_deciphered, possible_by_sign }
 
 // This is the match that's shown whenever there's no saved one to read.
 var spare_game = random_game()

@@ -1,8 +1,8 @@
 // Which sign the player is looking up in the notebook.
 import ./cipher { Sign }
 import ./notebook { Comparison }
-import ./readings { is_deciphered, standings_against }
 import ./session
+import ./sign_facts { is_deciphered, standings_against }
 
 // A sign can be pointed at in two places: its token in the chart, and its card in the hand.
 pub type Pointed = token(Sign) | card(Sign)

@@ -1,4 +1,4 @@
-// What the player reads of each sign: the values that it may have, whether it's deciphered, and
+// What the notebook says of each sign: the values that it may have, whether it's deciphered, and
 // which signs its entry lists. The views only draw these.
 import ./cipher { Cipher, Sign, Value, deck, deck_size }
 import ./evidence { Evidence }
@@ -7,7 +7,7 @@ import ./wording { label_allows, range_label }
 
 // A card's label, a deciphered sign and an entry are true under every cipher that fits the
 // evidence.
-pub proof fn each_reading_follows(
+pub proof fn labels_and_entries_are_true(
   evidence: Evidence,
   cipher: Cipher,
   sign: Sign,
