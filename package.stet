@@ -9,7 +9,7 @@ limits site
   only site/src/session, site/src/forecast may use site/src/game.stet except site/src/game.Game.your_hand, site/src/game.Game.your_evidence, site/src/game.Game.can_translate, site/src/game.Game.can_play, site/src/game.Game.judged_round, site/src/game.Game.rounds_left, site/src/game.Game.inscription, site/src/game.Game.reading_of, site/src/game.Game.face_up, site/src/game.Game.face_up_cards, site/src/game.Game.wager_of, site/src/game.Game.wins_of, site/src/game.Game.points_of, site/src/game.Game.scored_deals, site/src/game.Game.score_of, site/src/game.Game.front_runners
   nobody may use site/src/forecast.forecast_comes_true
 
-  // A saved match has the key in it.
+  // A saved match has the cipher in it.
   only site/src/session may use Storage, json.encode
 
 ui site/

@@ -18,7 +18,7 @@ test "a match is 22 rounds, in which each scholar plays different cards from the
   }
 }
 
-// The key, the clues and the hands all come from one seed. Each limit is over four standard
+// The cipher, the clues and the hands all come from one seed. Each limit is over four standard
 // deviations from the average.
 test "the first deal favors no scholar, sign or value, and each scholar's clues are their own" {
   games = List.filled_by(900, seed => Game(u32(seed)))

@@ -4,7 +4,7 @@ import ./evidence { judge }
 import ./game { Game }
 import ./matches { step }
 import ./samples { clue, played, shuffled, star, tide, wedge }
-import ./search { Order, find_key }
+import ./search { Order, find_cipher }
 import ./seats { BySeat }
 
 test "with no evidence, anything could be worth anything" {
@@ -67,7 +67,7 @@ test "the notebook misses nothing that a search of four signs finds" {
     for value in all_values {
       var rng = random.new(value)
       supposed = Evidence { ..evidence, clues: evidence.clues + [Clue { sign: a, value }] }
-      expect (find_key(supposed, [], edit rng) is not none) == possible.has(value)
+      expect (find_cipher(supposed, [], edit rng) is not none) == possible.has(value)
     }
 
     for j, b in few_signs {
@@ -129,46 +129,46 @@ fn Tally.add(edit self, follows: Bool, is_stated: Bool) {
   @missed += Int(follows and not is_stated)
 }
 
-// Keeps each key that it has found, since one key refutes many comparisons.
-type Audit { evidence: Evidence, notebook: Notebook, keys: List<Cipher>, rng: random.Rng }
+// Keeps each cipher that it has found, since one cipher refutes many comparisons.
+type Audit { evidence: Evidence, notebook: Notebook, ciphers: List<Cipher>, rng: random.Rng }
 
 fn Audit.new(evidence: Evidence) -> Audit {
   var rng = random.new(0)
-  key = find_key(evidence, [], edit rng) else panic("the real key fits")
-  Audit { evidence, notebook: Notebook(evidence), keys: [key], rng }
+  cipher = find_cipher(evidence, [], edit rng) else panic("the real cipher fits")
+  Audit { evidence, notebook: Notebook(evidence), ciphers: [cipher], rng }
 }
 
-// A comparison follows just when no key disagrees with the first one.
+// A comparison follows just when no cipher disagrees with the first one.
 fn Audit.count_comparisons(edit self, card: Sign, edit tally: Tally) {
   for other in deck.filter(sign => sign != card) {
-    first = standing(@keys[0], card, other)
+    first = standing(@ciphers[0], card, other)
     for opposite in opposites(first, card, other) {
-      if @keys.any(key => standing(key, card, other) != first) { break }
-      if find_key(@evidence, [opposite], edit @rng) is some(key) { @keys.push(key) }
+      if @ciphers.any(cipher => standing(cipher, card, other) != first) { break }
+      if find_cipher(@evidence, [opposite], edit @rng) is some(cipher) { @ciphers.push(cipher) }
     }
 
     stated = @notebook.compare(card, other)
     expect stated == :unknown or stated == first
-    tally.add(@keys.all(key => standing(key, card, other) == first), stated == first)
+    tally.add(@ciphers.all(cipher => standing(cipher, card, other) == first), stated == first)
   }
 }
 
-// A value is excluded just when no key gives it to the card.
+// A value is excluded just when no cipher gives it to the card.
 fn Audit.count_exclusions(edit self, card: Sign, edit tally: Tally) {
   stated = @notebook.possible_values(card)
   for value in all_values {
-    if @keys.all(key => key.value(card) != value) {
+    if @ciphers.all(cipher => cipher.value(card) != value) {
       supposed = Evidence { ..@evidence, clues: @evidence.clues + [Clue { sign: card, value }] }
-      if find_key(supposed, [], edit @rng) is some(key) { @keys.push(key) }
+      if find_cipher(supposed, [], edit @rng) is some(cipher) { @ciphers.push(cipher) }
     }
 
-    tally.add(@keys.all(key => key.value(card) != value), not stated.has(value))
+    tally.add(@ciphers.all(cipher => cipher.value(card) != value), not stated.has(value))
   }
 }
 
-fn standing(key: Cipher, a: Sign, b: Sign) -> Comparison {
-  if key.value(a) == key.value(b) { return :equal }
-  if key.value(a) > key.value(b) { :higher } else { :lower }
+fn standing(cipher: Cipher, a: Sign, b: Sign) -> Comparison {
+  if cipher.value(a) == cipher.value(b) { return :equal }
+  if cipher.value(a) > cipher.value(b) { :higher } else { :lower }
 }
 
 fn opposites(comparison: Comparison, a: Sign, b: Sign) -> List<Order> {

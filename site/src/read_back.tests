@@ -243,15 +243,15 @@ fn expected_findings(was: [List<Value>], now: [List<Value>]) -> (Text, Text) {
   }
 }
 
-test "the inscription has the match's key, and gilds just the signs that were deciphered" {
+test "the inscription has the match's cipher, and gilds just the signs that were deciphered" {
   set_time_limit(240s)
   tab = open_tab("/")
   for seed in 60..72 {
     game = random_match(u32(seed)).last() else panic("a match has an end")
-    key = game.inscription() else panic("the match is over")
+    cipher = game.inscription() else panic("the match is over")
     show(tab, game)
-    (carved, possible) = (deck.sorted_by(sign => key.value(sign)), possible_in(game))
-    gilded = carved.filter(sign => possible[sign] == [key.value(sign)])
+    (carved, possible) = (deck.sorted_by(sign => cipher.value(sign)), possible_in(game))
+    gilded = carved.filter(sign => possible[sign] == [cipher.value(sign)])
     expect tab.texts(css(".carving text")) == names(carved)
     expect tab.texts(css(".gilded text")) == names(gilded)
     expect tab.is_visible("The {gilded.size} signs that you deciphered are gilded.")
@@ -263,7 +263,7 @@ test "the stele shows each scholar's reading, which keeps to that scholar's note
   tab = open_tab("/")
   for seed in 120..126 {
     game = guessing_match(u32(seed)).last() else panic("a match has an end")
-    key = game.inscription() else panic("the match is over")
+    cipher = game.inscription() else panic("the match is over")
     show(tab, game)
     for index, seat in Seat.all {
       tab.click(css(".stele [role='tab']:nth-of-type({index + 1})"))
@@ -279,7 +279,7 @@ test "the stele shows each scholar's reading, which keeps to that scholar's note
 
         :guessed(guess) = reading.mark(sign) else continue
         expect beads.has(guess)
-        if guess == key.value(sign) {
+        if guess == cipher.value(sign) {
           marks.push("{place} .correction:not(.wrong)")
         } else {
           marks.push("{place} .correction.wrong")
@@ -301,18 +301,18 @@ fn evidence_of(game: Game, seat: Seat) -> Evidence {
   Evidence { clues: saved.clues.at(seat), rounds: game.rounds }
 }
 
-test "the table has the lead, the wins and the scores that a referee would count from the key" {
+test "the table has the lead, the wins and the scores that a referee would count from the cipher" {
   set_time_limit(240s)
   tab = open_tab("/")
   states = guessing_match(u32(each(80..84)))
-  key = states[states.size - 1].inscription() else panic("the match is over")
+  cipher = states[states.size - 1].inscription() else panic("the match is over")
   var wins = [0; 3], scores = [0; 3], leader = Seat.okoro
   for game in states[..states.size - 1] {
     show(tab, game)
     wagers = Seat.all.filter_map(seat => game.wager_of(seat, game.deal))
     if wagers.is_empty() { wins = [0; 3] }
     if game.judged_round() is some(round) {
-      values = Seat.all.map(seat => key.value(round.cards.at(seat)))
+      values = Seat.all.map(seat => cipher.value(round.cards.at(seat)))
       winners = Seat.all.filter(seat => values[Int(seat)] == values.max())
       for seat in winners { wins[Int(seat)] += 1 }
 
@@ -345,7 +345,7 @@ test "the table has the lead, the wins and the scores that a referee would count
   for seat in Seat.all {
     reading = ending.reading_of(seat) else panic("the readings are sealed")
     hits =
-      deck.filter_map(sign => reading.mark(sign).value().map(value => value == key.value(sign)))
+      deck.filter_map(sign => reading.mark(sign).value().map(value => value == cipher.value(sign)))
     (right, wrong) = (hits.count(is_hit => is_hit), hits.count(is_hit => not is_hit))
     scores[Int(seat)] += 2 * right - wrong
     cells.push("{2 * right - wrong} {right} right, {wrong} wrong")

@@ -14,8 +14,9 @@ test "a reading has the clues, what's deduced and the guesses, and scores 2, -1 
     == [:deciphered(6), :deciphered(6), :guessed(3), :blank]
   expect (reading.deciphered_count(), reading.guessed_count(), reading.blank_count()) == (2, 3, 22)
 
-  key = Cipher.in_order()
-  expect (reading.right_count(key), reading.wrong_count(key), reading.points(key)) == (3, 2, 4)
+  cipher = Cipher.in_order()
+  expect (reading.right_count(cipher), reading.wrong_count(cipher), reading.points(cipher))
+    == (3, 2, 4)
 }
 
 test "a guess that's ruled out, as in an edited save, isn't part of a reading" {

@@ -1,5 +1,5 @@
-// An exact search for keys that fit some evidence, for the tests to hold the notebook against. It
-// shares no reasoning with the notebook.
+// An exact search for ciphers that fit some evidence, for the tests to hold the notebook against.
+// It shares no reasoning with the notebook.
 import json
 import random { Rng }
 import ./cipher { Cipher, Sign, deck }
@@ -14,8 +14,9 @@ type Options = [Int; 27]
 
 const any_value = 0b11_1111_1110
 
-// Finds some key that fits the evidence and keeps the extra orders. It's none only if no key does.
-pub fn find_key(evidence: Evidence, extra: [Order], edit rng: Rng) -> Cipher? {
+// Finds some cipher that fits the evidence and keeps the extra orders. It's none only if no cipher
+// does.
+pub fn find_cipher(evidence: Evidence, extra: [Order], edit rng: Rng) -> Cipher? {
   var options: Options = [any_value; 27], orders = extra.list(), dead_ends = [1; 27]
   for clue in evidence.clues { options[clue.sign] &= 1 << clue.value }
   if options.has(0) { return none }
@@ -31,9 +32,10 @@ pub fn find_key(evidence: Evidence, extra: [Order], edit rng: Rng) -> Cipher? {
 
   solved = try solve(options, orders, edit dead_ends, edit rng)
   values = solved.map(bit => "{bit.trailing_zeros()}").join(",")
-  key = json.try_decode<Cipher>("\{\"values\":[{values}]}") else panic("that key isn't one-to-one")
-  if not evidence.fits(key) { panic("that key doesn't fit") }
-  key
+  cipher =
+    json.try_decode<Cipher>("\{\"values\":[{values}]}") else panic("that cipher isn't one-to-one")
+  if not evidence.fits(cipher) { panic("that cipher doesn't fit") }
+  cipher
 }
 
 // Tries each value of one sign. Taking a sign that has often led nowhere keeps the search short.

@@ -10,7 +10,7 @@ import ./matches { guessing_match }
 import ./opening { show }
 import ./pencil { Pencil }
 import ./sealing { Reading }
-import ./search { find_key }
+import ./search { find_cipher }
 import ./seats { BySeat, Seat, rivals }
 import ./steps { token_of }
 
@@ -33,7 +33,7 @@ data Save {
 
 Save is Json
 
-// Another match that the player could be in. The rivals show the same cards, but the key, their
+// Another match that the player could be in. The rivals show the same cards, but the cipher, their
 // clues, the rest of their hands and the deals to come are drawn afresh.
 fn twin_of(game: Game, edit rng: Rng) -> Game {
   var save = json.try_decode<Save>(json.encode(game)) else panic("a Save is out of date")
@@ -45,7 +45,7 @@ fn twin_of(game: Game, edit rng: Rng) -> Game {
   seen = game.your_hand() + played + game.face_up_cards()
   var unseen = deck.filter(sign => not seen.has(sign))
   for _ in 0..5000 {
-    save.cipher = find_key(game.your_evidence(), [], edit rng) else panic("the real key fits")
+    save.cipher = find_cipher(game.your_evidence(), [], edit rng) else panic("the real cipher fits")
     rng.shuffle(edit unseen)
     var pile = copy unseen
     for seat in rivals {
