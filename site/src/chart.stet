@@ -7,6 +7,7 @@ import ./focus
 import ./notebook { links_in }
 import ./session
 import ./sign_button { SignButton }
+import ./sign_facts { is_deciphered }
 import ./signs { nickname }
 import ./study
 import ./wording { guess_aside, guess_tag, values_in_full }
@@ -89,7 +90,7 @@ view BeadTargets(thread: Thread, layout: Layout) {
     // on the next thread from being moved to a bead.
     <path role="presentation" d={layout.surroundings_path(thread)} on.click={}/>
     for value in session.possible[thread.sign] key value {
-      if F64(value) == thread.middle() { continue }
+      if F64(value) == thread.range.middle() { continue }
       // It isn't a button, so `data-control` is what brings it under the rule in presses.stet.
       <path
         class="bead-target"
@@ -104,10 +105,10 @@ view BeadTargets(thread: Thread, layout: Layout) {
 
 view Token(thread: Thread, layout: Layout) {
   live sign = thread.sign
-  live at = layout.point(thread.across, thread.middle())
+  live at = layout.point(thread.across, thread.range.middle())
   live is_subject = study.subject == @sign
   live standing = study.standings.get(@sign)
-  live is_known = thread.low == thread.high
+  live is_known = is_deciphered(session.possible[@sign])
   live guess = session.pencil.guess_at(@sign)
   live aside = guess_aside(@guess, session.is_clashing(@sign))
   live rounding = if @is_known { 4 } else if @guess is none { 12 } else { 0 }

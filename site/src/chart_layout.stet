@@ -7,6 +7,7 @@ import ./notebook { links_in }
 import ./point { Point }
 import ./seats { Seat }
 import ./sign_facts { allows }
+import ./value_range { ValueRange, range_of }
 
 const margin = 22.0
 const thread_gap = 26.0
@@ -16,26 +17,26 @@ const lane_gap = 6.0
 const lane_width = thread_gap * F64(script_size)
 
 // A sign's place in the chart. Each script's threads are sorted, so that they end as a staircase.
-pub data Thread { key sign: Sign, across: F64, low: Value, high: Value }
-
-pub fn Thread.middle(self) -> F64 { F64(@low + @high) / 2.0 }
+pub data Thread { key sign: Sign, across: F64, range: ValueRange }
 
 // Gives a thread for each sign, in the order of the deck.
 pub fn threads(possible: [List<Value>]) -> List<Thread> {
   claim result.size == deck_size and every sign: Sign { result[sign].sign == sign }
   claim every cipher: Cipher {
     if allows(possible, cipher) {
-      every sign: Sign { result[sign].low <= cipher.value(sign) <= result[sign].high }
+      every sign: Sign {
+        result[sign].range.low <= cipher.value(sign) <= result[sign].range.high
+      }
     }
   }
 
-  ends = possible.map(values => (values[0], values[values.size - 1]))
+  ranges = possible.map(values => range_of(values))
   deck.map(sign => {
     script = script_of(sign)
-    lane = script.signs().sorted_by(other => ends[other].0 + ends[other].1)
+    lane = script.signs().sorted_by(other => ranges[other].twice_the_middle())
     place = lane.find(sign) else panic("a sign isn't in its own script")
     across = lane_start(script) + (F64(place) + 0.5) * thread_gap
-    Thread { sign, across, low: ends[sign].0, high: ends[sign].1 }
+    Thread { sign, across, range: ranges[sign] }
   })
 }
 
@@ -96,11 +97,11 @@ spec fn shows_verdict(
 }
 
 spec fn shows_win(drawn: [Link], all_threads: [Thread], winner: Sign, loser: Sign) -> Bool {
-  drawn.has(above(winner, loser)) or all_threads[winner].low > all_threads[loser].high
+  drawn.has(above(winner, loser)) or all_threads[winner].range.low > all_threads[loser].range.high
 }
 
 spec fn shows_tie(drawn: [Link], all_threads: [Thread], a: Sign, b: Sign) -> Bool {
-  (first, second) = (all_threads[a], all_threads[b])
+  (first, second) = (all_threads[a].range, all_threads[b].range)
   drawn.has(at_least(a, b))
     or drawn.has(at_least(b, a))
     or first.low == first.high == second.low == second.high
@@ -108,7 +109,7 @@ spec fn shows_tie(drawn: [Link], all_threads: [Thread], a: Sign, b: Sign) -> Boo
 
 // Whether the two threads show this link by themselves, so that its line can be rubbed out.
 fn is_evident(link: Link, all_threads: [Thread]) -> Bool {
-  (upper, lower) = (all_threads[link.upper], all_threads[link.lower])
+  (upper, lower) = (all_threads[link.upper].range, all_threads[link.lower].range)
   if not link.is_tie() { return upper.low > lower.high }
   upper.low == upper.high and lower.low == lower.high and upper.low == lower.low
 }
@@ -138,13 +139,13 @@ pub fn Layout.numeral_point(self, value: Value) -> Point { @point(margin / 2.0, 
 
 // A guess's tag goes on its bead, unless the sign would hide it there. Then it goes just beside.
 pub fn Layout.tag_point(self, thread: Thread, guess: Value) -> Point {
-  distance = max((F64(guess) - thread.middle()).abs(), note_reach / @step)
-  @point(thread.across, thread.middle() + @tag_side(thread, guess) * distance)
+  distance = max((F64(guess) - thread.range.middle()).abs(), note_reach / @step)
+  @point(thread.across, thread.range.middle() + @tag_side(thread, guess) * distance)
 }
 
 fn Layout.tag_side(self, thread: Thread, guess: Value) -> F64 {
-  if F64(guess) == thread.middle() { return -@mark_side }
-  if F64(guess) > thread.middle() { 1.0 } else { -1.0 }
+  if F64(guess) == thread.range.middle() { return -@mark_side }
+  if F64(guess) > thread.range.middle() { 1.0 } else { -1.0 }
 }
 
 // A sign's mark goes along its own thread, where no other sign can be, and away from any tag.
@@ -196,14 +197,14 @@ pub fn Layout.rule_path(self, value: Value) -> Text {
 }
 
 pub fn Layout.thread_path(self, thread: Thread) -> Text {
-  "M{@at(thread.across, F64(thread.low))} L{@at(thread.across, F64(thread.high))}"
+  "M{@at(thread.across, F64(thread.range.low))} L{@at(thread.across, F64(thread.range.high))}"
 }
 
 // A link leaves the foot of its winner and comes down on its loser. A tie arches from top to top.
 pub fn Layout.link_path(self, link: Link, all_threads: [Thread]) -> Text {
   (upper, lower) = (all_threads[link.upper], all_threads[link.lower])
   (edge, direction) = (token_reach / @step, if link.is_tie() { 1.0 } else { -1.0 })
-  (start, end) = (upper.middle() + direction * edge, lower.middle() + edge)
+  (start, end) = (upper.range.middle() + direction * edge, lower.range.middle() + edge)
   pull = if link.is_tie() { 0.3 } else { max((start - end) / 2.0, 0.7) }
   "M{@at(upper.across, start)} C{@at(upper.across, start + direction * pull)} "
     + "{@at(lower.across, end + pull)}, {@at(lower.across, end)}"

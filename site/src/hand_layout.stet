@@ -4,6 +4,7 @@ import ./cipher { Cipher, Sign, Value, deck_size, script_of }
 import ./evidence { Evidence }
 import ./notebook { Notebook }
 import ./sign_facts { is_deciphered, possible_by_sign }
+import ./value_range { range_of }
 
 const most_in_a_phone_row = 6
 
@@ -22,10 +23,8 @@ pub fn laid_out(hand: [Sign], possible: [List<Value>]) -> List<Sign> {
   }
 
   // The deck goes Wedge, Tide, Star, so the sign itself settles a tie.
-  hand.sorted_by(sign => (twice_the_middle(possible[sign]), sign))
+  hand.sorted_by(sign => (range_of(possible[sign]).twice_the_middle(), sign))
 }
-
-fn twice_the_middle(values: [Value]) -> Int { values[0] + values[values.size - 1] }
 
 // No two cards lie in an order that their labels show to be wrong. So deciphered cards are in their
 // true order.

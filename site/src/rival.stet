@@ -1,10 +1,11 @@
 // How the rivals think. Each choice is a pure function of what that rival is entitled to know.
-import ./cipher { Script, Sign, Value, deck, deck_size, script_size }
+import ./cipher { Script, Sign, Value, deck_size, script_size }
 import ./evidence { Evidence }
 import ./notebook { Notebook }
 import ./pencil { Pencil }
 import ./scoring { points }
 import ./sealing { Reading, right_reward, wrong_cost }
+import ./sign_facts { possible_by_sign }
 
 // A rival's own cards and clues, the completed rounds, and how far the deal has gone. It has no
 // cipher, nobody else's hand or clues, and none of the cards in the round that's being played.
@@ -54,7 +55,7 @@ pub fn choose_reading(evidence: Evidence) -> Reading {
   claim result.keeps_to(Notebook(evidence))
 
   notebook = Notebook(evidence)
-  possible = deck.map(sign => notebook.possible_values(sign))
+  possible = possible_by_sign(notebook)
   var pencil = Pencil()
   for script in Script.all {
     var signs = Set<Sign>(), values = Set<Value>()
@@ -99,7 +100,7 @@ fn hunches(script: Script, notebook: Notebook, possible: [List<Value>]) -> List<
 // Guesses how likely each card in the hand is to win a round.
 fn chances_of_winning(outlook: Outlook) -> List<F64> {
   notebook = Notebook(outlook.evidence)
-  possible = deck.map(sign => notebook.possible_values(sign))
+  possible = possible_by_sign(notebook)
   outlook.hand.map(sign => {
     weighed = possible[sign].map(value => (value, plausibility(sign, value, notebook, possible)))
     weighed.sum(((value, weight)) => weight * chance_at(value)) / weighed.sum(pair => pair.1)

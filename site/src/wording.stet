@@ -7,6 +7,7 @@ import ./pencil { Erasure }
 import ./sealing { Reading, right_reward, wrong_cost }
 import ./seats { Seat }
 import ./signs { nickname }
+import ./value_range { ValueRange, range_of }
 
 // Joins words as in "a, b or c".
 pub fn listed(words: [Text], conjunction: Str) -> Text {
@@ -24,7 +25,7 @@ pub fn range_label(values: [Value]) -> Text {
 
   claim if values is [value] { result == "{value}" }
 
-  (low, high) = (values[0], values[values.size - 1])
+  ValueRange { low, high } = range_of(values)
   if low == high { "{low}" } else if high - low + 1 == script_size { "?" } else { "{low}–{high}" }
 }
 
