@@ -7,8 +7,9 @@ import ./seats { Seat }
 import ./session
 import ./wording { final_verdict }
 
-// The rows for the reading and the totals have no deal.
-data Row { title: Text, deal: Deal? = none, is_reading: Bool = false }
+type RowKind = deal(Deal) | reading | total
+
+data Row { title: Text, kind: RowKind }
 Row is fields.Fields
 
 pub view Results() {
@@ -24,9 +25,9 @@ pub view Results() {
 }
 
 fn rows_for(game: Game) -> List<Row> {
-  var rows = game.scored_deals().map(deal => Row { title: "Deal {deal}", deal })
-  if game.reading_of(:you) is not none { rows.push(Row { title: "Reading", is_reading: true }) }
-  rows + [Row { title: "Total" }]
+  var rows = game.scored_deals().map(deal => Row { title: "Deal {deal}", kind: :deal(deal) })
+  if game.reading_of(:you) is not none { rows.push(Row { title: "Reading", kind: :reading }) }
+  rows + [Row { title: "Total", kind: :total }]
 }
 
 view ScoreSheet(game: Game) {
@@ -38,11 +39,11 @@ view ScoreSheet(game: Game) {
 
   <data_table.Table table={@sheet} label="Scores" cards={false} class="ledger">
     view cell(row, field) {
-      match (Seat.from_name(field), row.deal) {
+      match (Seat.from_name(field), row.kind) {
         (none, _) => "{row.title}"
-        (some(seat), none) if row.is_reading => <ReadingScore game={game} seat={seat}/>
-        (some(seat), none) => <b class="total">"{game.score_of(seat)}"</b>
-        (some(seat), some(deal)) => <DealScore game={game} seat={seat} deal={deal}/>
+        (some(seat), :deal(deal)) => <DealScore game={game} seat={seat} deal={deal}/>
+        (some(seat), :reading) => <ReadingScore game={game} seat={seat}/>
+        (some(seat), :total) => <b class="total">"{game.score_of(seat)}"</b>
       }
     }
   </data_table.Table>
