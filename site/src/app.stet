@@ -5,7 +5,6 @@ import ./card_table { CardTable }
 import ./cards { StylusMarks }
 import ./help { HowToPlay }
 import ./notebook_page { NotebookPage }
-import ./pencil { Pencil }
 import ./presses { drop_stray_presses }
 import ./results { Results }
 import ./session
@@ -54,8 +53,7 @@ action ask_to_start_over() {
   skip if running
 
   seen = session.current
-  has_begun = seen.deal > 1 or seen.phase != :translating or seen.pencil != Pencil()
-  if has_begun and seen.phase != :revealed {
+  if seen.is_under_way() {
     detail = "The signs will get new values, and your notebook will start afresh."
     if not await dialog.confirm(
       "Abandon this match?",

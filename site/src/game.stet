@@ -97,6 +97,7 @@ pub fn Game.new(seed: u32) -> Game {
   claim terminates
   claim never panics
   claim result.deal == 1 and result.phase == :translating and result.leader == :okoro
+  claim not result.is_under_way()
   claim result.hands == deal_hands(seed, 1)
   claim every sign: Sign { result.pencil.guess_at(sign) is none }
   claim every seat: Seat {
@@ -489,6 +490,7 @@ pub proof fn secrets_stay_hidden(a: Game, b: Game, seat: Seat, sign: Sign, deal:
   claim a.your_hand() == b.your_hand() and a.your_evidence() == b.your_evidence()
   claim a.can_translate(sign) == b.can_translate(sign) and a.can_play(sign) == b.can_play(sign)
   claim a.judged_round() == b.judged_round() and a.rounds_left() == b.rounds_left()
+  claim a.is_under_way() == b.is_under_way()
   claim a.inscription() is none and b.inscription() is none
   claim a.reading_of(seat) is none and b.reading_of(seat) is none
   claim (a.face_up(seat) is none) == (b.face_up(seat) is none)
@@ -548,6 +550,12 @@ pub fn Game.face_up_cards(self) -> List<Sign> {
 
 pub fn Game.judged_round(self) -> Round? {
   if @phase == :judged { @rounds.last() } else { none }
+}
+
+// From the player's first move, which may be a guess, until the inscription.
+pub fn Game.is_under_way(self) -> Bool {
+  has_begun = @deal > 1 or @phase != :translating or @pencil.shows_use()
+  has_begun and @phase != :revealed
 }
 
 pub fn Game.inscription(self) -> Cipher? {

@@ -155,6 +155,16 @@ test "after a tie, the lead goes to the winner who played first" {
   expect game.leader == leader
 }
 
+test "a match is under way from its first guess, even once that's rubbed out" {
+  var game = Game(1)
+  game.rub_out(0)
+  expect not game.is_under_way()
+  game.guess(0, 4)
+  expect game.is_under_way()
+  game.rub_out(0)
+  expect game.is_under_way()
+}
+
 test "scholars with equal scores share first place" {
   expect game_at(1, 1, :scored).front_runners() == [:you, :vance]
 }

@@ -30,6 +30,12 @@ pub fn Pencil.new() -> Pencil { Pencil {} }
 
 pub fn Pencil.guess_at(self, sign: Sign) -> Value? { @guesses[sign] }
 
+// Whether there's a guess, or the news that one was rubbed out. A guess is a move even if it's then
+// rubbed out, and until the first translation, `erased` is the only trace that it leaves.
+pub fn Pencil.shows_use(self) -> Bool {
+  not @erased.is_empty() or @guesses.any(guess => guess is not none)
+}
+
 // Whether a sign with these beads may be guessed to have this value.
 pub fn can_guess(beads: [Value], value: Value) -> Bool {
   claim result == (beads.size > 1 and beads.has(value))
@@ -50,6 +56,7 @@ pub fn Pencil.guess(edit self, notebook: Notebook, sign: Sign, value: Value) {
   claim never panics
   spec is_new = can_guess(notebook.possible_values(sign), value) and old @guess_at(sign) != value
   claim if not is_new { identical(self, old self) }
+  claim if is_new { @shows_use() }
   claim if is_new {
     @guess_at(sign) == value and every other: Sign {
       is_taken = script_of(other) == script_of(sign) and (old self).guess_at(other) == value
@@ -76,6 +83,8 @@ pub fn Pencil.rub_out(edit self, sign: Sign) {
   claim every other: Sign {
     @guess_at(other) == if other == sign { none } else { (old self).guess_at(other) }
   }
+
+  claim @shows_use() == old @shows_use()
 
   value = @guesses[sign] else return
   @guesses[sign] = none
