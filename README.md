@@ -91,6 +91,7 @@ When the browser forces its colors, in a dark theme or a light one, the chart an
 - **The notebook doesn't search.** It misses about one comparison in 200, and now and then a sign that could be deciphered.
 - **"Unsure" can appear under a card whose result could be worked out,** partly because the face-up cards are weighed one at a time. A 2 is "unsure" against two Wedge cards that aren't 2s, though they can't both be 1s.
 - **In a short, wide window you may have to scroll to an entry,** since it opens below the chart.
+- **In a narrow window an entry can flicker under a mouse,** if the page is scrolled to its very end and the browser scrolls as the entry opens.
 - **The page can't know what a second tap meant,** so it may drop one that you meant, or act on a late or distant one that you didn't. For the first half second, Stet's own guard also drops a finger's second tap up to about 30 pixels away.
 - **A player who cheats isn't stopped.** The cipher is in the saved match, and only a server could hide it. The cipher and the deals also come from one 32-bit seed, which a program could search for from your first hand and clues.
 - **A bad save gives a new match, with no notice.** A save is bad if it can't be read, its cipher isn't one-to-one, a clue or a verdict is false, a hand or a wager isn't legal, it has the wrong number of clues, wagers or rounds, its guesses or a reading have a value twice in a script, or it has readings before the end.
